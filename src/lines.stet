@@ -70,7 +70,7 @@ pub fn Line.accept_number(edit self) -> Number? {
 }
 
 pub fn Line.read_number(edit self) -> Number {
-  @accept_number() else fail @expected("a number from 0 to 1000000 with at most 4 decimal places")
+  @accept_number() else fail @expected("a number from 0 to a billion with at most 4 decimal places")
 }
 
 pub fn Line.read_unit(edit self) -> Unit {

@@ -11,7 +11,7 @@ pub type Step = Int where 1 <= it <= max_distance
 
 // A number from an input file, counted in ten-thousandths. Money is counted the same way.
 pub const one = 10_000
-pub const max_number = 1_000_000 * one
+pub const max_number = 1_000_000_000 * one
 pub type Number = Int where 0 <= it <= max_number
 
 type FourPlaces = Decimal(4)

@@ -10,7 +10,7 @@ test "every unit converts exactly" {
 }
 
 test "a number is refused rather than rounded or wrapped" {
-  for word in ["", "-1", "4,9", "0.00001", "1000000.0001", "99999999999999999999", "ten"] {
+  for word in ["", "-1", "4,9", "0.00001", "1000000000.0001", "99999999999999999999", "ten"] {
     expect read_number(word) is none
   }
 
