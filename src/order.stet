@@ -124,6 +124,15 @@ pub spec fn Rule.is_steady(self, from: Int, under: Int) -> Bool {
   not (from < @from < under) and not (from < @under < under)
 }
 
+pub proof fn same_until_next_change(terms: Terms, ordered: Int, from: Int, top: Int) {
+  require from <= top
+  require every rule in terms.prices { rule.is_steady(from, top + 1) }
+  require every rule in terms.adjustments { rule.is_steady(from, top + 1) }
+  claim every price: Int {
+    terms.pays_at_least(ordered, top, price) == terms.pays_at_least(ordered, from, price)
+  }
+}
+
 fn next_edge(rules: [Rule], top: Int, limit: Int) -> Int {
   require top < limit
   claim top < result <= limit

@@ -1,0 +1,216 @@
+// A product's length and diameter classes, and the price in each cell. This module is the only
+// place that can make a Grid, so its rules hold however the classes were chosen.
+import ./machine { Machine }
+import ./order { Order, Terms, same_until_next_change }
+import ./units { Distance }
+
+// Logs that are cut for the mill's `ordered` length. They come out at least `cut` long, and
+// shorter than `under`.
+pub data LengthClass { ordered: Distance, cut: Distance, under: Int }
+
+// Logs whose top diameter is at least `from` and less than `under`.
+pub data DiameterClass { from: Distance, under: Distance }
+
+// There's a cell for each diameter class. It holds the price for a cubic metre, or none if it's
+// disabled.
+pub data Row { class: LengthClass, cells: List<Int?> }
+
+pub type Grid {
+  pub readonly order: Order,
+  pub readonly machine: Machine,
+  pub readonly columns: List<DiameterClass>,
+  pub readonly rows: List<Row>,
+}
+  // A cutting length is never below the ordered length plus trim.
+  claim every row in @rows {
+    @order.terms.lengths.has(row.class.ordered)
+      and row.class.cut >= row.class.ordered + @order.terms.min_trim
+  }
+  // The mill accepts every log in an enabled cell, and pays at least the cell's price.
+  claim every row in @rows { is_safe_row(@order.terms, row, @columns) }
+  // Classes never overlap.
+  claim every i in 0..@rows.size {
+    every j in 0..i { @rows[j].class.under <= @rows[i].class.cut }
+  }
+  claim every i in 0..@columns.size {
+    every j in 0..i { @columns[j].under <= @columns[i].from }
+  }
+  // The harvester accepts the classes.
+  claim @rows.size <= @machine.length_classes and @columns.size <= @machine.diameter_classes
+  claim every row in @rows { can_cut(@machine, row.class) }
+  claim every column in @columns { can_measure(@machine, column) }
+
+spec fn can_cut(machine: Machine, class: LengthClass) -> Bool {
+  class.cut % machine.length_step == 0
+    and class.cut <= machine.max_length
+    and class.under == class.cut + machine.window
+}
+
+spec fn can_measure(machine: Machine, class: DiameterClass) -> Bool {
+  class.from % machine.diameter_step == 0
+    and class.under % machine.diameter_step == 0
+    and class.from < class.under <= machine.max_diameter
+}
+
+// The mill scales a log as the longest ordered length that it holds with trim.
+spec fn scales_as(terms: Terms, length: Int, ordered: Int) -> Bool {
+  ordered + terms.min_trim <= length
+    and every other in terms.lengths { other <= ordered or other + terms.min_trim > length }
+}
+
+// The mill takes a log of this real size as `promised` long or longer, for at least `price`.
+spec fn is_paid_for(terms: Terms, length: Int, top: Int, promised: Int, price: Int) -> Bool {
+  terms.butt_fits(length, top) and every ordered in terms.lengths {
+    if scales_as(terms, length, ordered) {
+      ordered >= promised
+        and (if terms.max_trim is some(most) { length <= ordered + most } else { true })
+        and terms.pays_at_least(ordered, top, price)
+    }
+  }
+}
+
+spec fn is_safe_cell(terms: Terms, class: LengthClass, column: DiameterClass, price: Int) -> Bool {
+  every length in class.cut..class.under {
+    every top in column.from..column.under { is_paid_for(terms, length, top, class.ordered, price) }
+  }
+}
+
+spec fn is_safe_row(terms: Terms, row: Row, columns: [DiameterClass]) -> Bool {
+  row.cells.size == columns.size and every i in 0..columns.size {
+    if row.cells[i] is some(price) { is_safe_cell(terms, row.class, columns[i], price) }
+  }
+}
+
+// Every log in the class holds an ordered length, with an amount of trim that the mill allows.
+spec fn has_right_trim(terms: Terms, class: LengthClass) -> Bool {
+  terms.lengths.has(class.ordered)
+    and class.ordered + terms.min_trim <= class.cut < class.under <= 2 * units.max_distance
+    and (if terms.max_trim is some(most) { class.under - 1 <= class.ordered + most } else { true })
+}
+
+pub type Uncuttable = not_ordered | too_long | too_much_trim
+
+// Adds the trim to an ordered length, and rounds up to the harvester's step.
+pub fn length_class(terms: Terms, machine: Machine, ordered: Distance) -> LengthClass {
+  claim if succeeds { result.ordered == ordered }
+  claim if succeeds { has_right_trim(terms, result) and can_cut(machine, result) }
+
+  // No more wood is given away than the step makes necessary.
+  claim if succeeds { result.cut - machine.length_step < ordered + terms.min_trim }
+
+  if not terms.lengths.has(ordered) { fail Uncuttable.not_ordered }
+  cut = (ordered + terms.min_trim).round_up(machine.length_step)
+  if cut > machine.max_length { fail Uncuttable.too_long }
+  under = cut + machine.window
+  if terms.max_trim is some(most) and under - 1 > ordered + most { fail Uncuttable.too_much_trim }
+  LengthClass { ordered, cut, under }
+}
+
+// Returns the lowest price that the mill pays for a log in a cell, rounded down to the harvester's
+// step, or none if there's a log in it that the mill doesn't accept.
+pub fn cell_price(
+  terms: Terms,
+  machine: Machine,
+  class: LengthClass,
+  column: DiameterClass,
+) -> Int? {
+  require column.from < column.under
+  require 0 < class.under <= 2 * units.max_distance
+  claim if has_right_trim(terms, class) and result is some(price) {
+    is_safe_cell(terms, class, column, price)
+  }
+
+  if column.under > terms.top_limit(class.under - 1) { return none }
+  var lowest = try lowest_quote(terms, class.ordered, column)
+
+  // A log that runs long may reach the next ordered length, and be paid for as one of those.
+  for at, ordered in terms.lengths {
+    invariant lowest >= 0
+      and is_paid_across(terms, class.ordered, column.from, column.under, lowest)
+    invariant every other in terms.lengths[..at] {
+      if class.ordered < other < class.under - terms.min_trim {
+        is_paid_across(terms, other, column.from, column.under, lowest)
+      }
+    }
+
+    if class.ordered < ordered < class.under - terms.min_trim {
+      lowest = min(lowest, try lowest_quote(terms, ordered, column))
+    }
+  }
+
+  units.round_down(lowest, machine.price_step)
+}
+
+// The mill pays `price`, and so any lower one, at each of these diameters.
+spec fn is_paid_across(terms: Terms, ordered: Int, from: Int, under: Int, price: Int) -> Bool {
+  every top in from..under {
+    every lower in 0..=price { terms.pays_at_least(ordered, top, lower) }
+  }
+}
+
+fn lowest_quote(terms: Terms, ordered: Int, column: DiameterClass) -> Int? {
+  require column.from < column.under
+  claim if result is some(price) {
+    price >= 0 and is_paid_across(terms, ordered, column.from, column.under, price)
+  }
+
+  var lowest = Int.max_value(), at: Int = column.from
+  while at < column.under {
+    invariant lowest >= 0 and is_paid_across(terms, ordered, column.from, at, lowest)
+
+    lowest = min(lowest, try terms.quote(ordered, at))
+    next = terms.next_change(at, column.under)
+    prove every top in at..next {
+      every lower in 0..=lowest { terms.pays_at_least(ordered, top, lower) }
+    } by {
+      same_until_next_change(terms, ordered, at, top)
+    }
+
+    at = next
+  }
+
+  lowest
+}
+
+// Prices every cell of these classes, which go from small to large. Returns none if they overlap,
+// or if the harvester wouldn't accept them.
+pub fn Grid.of(
+  order: Order,
+  machine: Machine,
+  lengths: [Distance],
+  columns: [DiameterClass],
+) -> Grid? {
+  if lengths.size > machine.length_classes or columns.size > machine.diameter_classes {
+    return none
+  }
+
+  if not are_usable(machine, columns) { return none }
+  var rows = List<Row>()
+  for ordered in lengths {
+    class = length_class(order.terms, machine, ordered) catch _ { return none }
+    if rows.any(row => row.class.under > class.cut) { return none }
+    rows.push(priced_row(order.terms, machine, class, columns))
+  }
+
+  Grid { order, machine, columns: copy columns, rows }
+}
+
+fn are_usable(machine: Machine, columns: [DiameterClass]) -> Bool {
+  step = machine.diameter_step
+  for i, column in columns {
+    if column.from % step != 0 or column.under % step != 0 { return false }
+    if column.from >= column.under or column.under > machine.max_diameter { return false }
+    if columns[..i].any(earlier => earlier.under > column.from) { return false }
+  }
+
+  true
+}
+
+fn priced_row(terms: Terms, machine: Machine, class: LengthClass, columns: [DiameterClass]) -> Row {
+  claim result.class == class
+  claim if has_right_trim(terms, class) { is_safe_row(terms, result, columns) }
+
+  var cells = List<Int?>()
+  for column in columns { cells.push(cell_price(terms, machine, class, column)) }
+  Row { class, cells }
+}

@@ -1,0 +1,42 @@
+// A harvester and an order for the tests to start from. Sizes are given in centimetres.
+import ./machine { Machine }
+import ./order { Order, Rule, Terms }
+import ./units { centimetre, one }
+
+pub fn cm(size: Int) -> Int { size * centimetre }
+
+pub fn harvester() -> Machine {
+  Machine {
+    length_classes: 3,
+    diameter_classes: 3,
+    length_step: cm(1),
+    diameter_step: cm(1),
+    window: cm(4),
+    max_length: cm(650),
+    max_diameter: cm(60),
+    price_step: one,
+    taper: none,
+  }
+}
+
+pub fn rule(amount: Int, from: Int, under: Int, lengths: List<Int> = [430, 490]) -> Rule {
+  Rule {
+    lengths: lengths.map(length => units.Distance(cm(length))),
+    from: cm(from),
+    under: cm(under),
+    amount: amount * one,
+  }
+}
+
+pub fn sawlogs() -> Terms {
+  Terms {
+    lengths: [cm(430), cm(490)],
+    min_trim: cm(10),
+    prices: [rule(60, 16, 50), rule(70, 24, 50)],
+    adjustments: [rule(8, 30, 40, [490]), rule(-5, 45, 99)],
+  }
+}
+
+pub fn order_of(terms: Terms) -> Order {
+  Order { mill: "Granvik", species: "Spruce", grade: "Sawlog", terms }
+}
