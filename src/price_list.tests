@@ -1,0 +1,107 @@
+import ./samples { cm }
+
+const minimal = """
+  mill Granvik
+  product Spruce, #2 Saw
+  prices per m3
+  lengths 4.3 to 5.5 m by 60 cm
+  trim 10 cm
+  price 60 top from 16 cm
+
+  """
+
+fn order_with(extra: Str) -> Order { parse(minimal + extra, 12_000)[0] }
+
+test "a product needs only a mill, a unit, lengths, trim and a price" {
+  order = order_with("")
+  expect order.title() == "Granvik: Spruce, #2 Saw" and order.sample_grades == ["#2 Saw"]
+  expect order.terms.lengths == [cm(430), cm(490), cm(550)]
+  expect order.terms.min_trim == cm(10) and order.terms.max_trim is none
+  expect order.terms.quote(cm(550), cm(90)) == 60 * one
+  expect order.terms.quote(cm(550), cm(15)) is none
+}
+
+test "lines above the first product belong to every product" {
+  text = """
+    mill Northfork
+    prices per MBF of 5 m3
+    trim 6 to 12 in
+    product Fir, Peeler
+    price 700 top from 12 in under 24 in
+    lengths 17 ft
+    product Fir, Saw
+    lengths 16 12 16 ft
+    price 500
+    """
+  [peeler, saw] = parse(text, none) else panic("there are two")
+  expect peeler.terms.quote(5_181_600_000, 304_800_000) == 140 * one
+  expect peeler.terms.quote(5_181_600_000, 304_799_999) is none
+  expect saw.terms.lengths == [3_657_600_000, 4_876_800_000] and saw.length_unit == :ft
+  expect saw.mill == "Northfork" and saw.terms.max_trim == 304_800_000
+}
+
+test "a price for a cubic foot is converted" {
+  terms = parse(minimal.replace("per m3", "per ft3"), none)[0].terms
+  expect terms.quote(cm(430), cm(20)) == 21_188_800  // There are 35.31467 in a cubic metre.
+}
+
+test "premiums and deductions are for their own lengths and diameters" {
+  terms = order_with("premium 8 lengths 4.5 to 6 m top from 30 cm\ndeduct 5 top under 20 cm").terms
+  expect terms.quote(cm(490), cm(30)) == 68 * one
+  expect terms.quote(cm(430), cm(30)) == 60 * one
+  expect terms.quote(cm(430), cm(19)) == 55 * one
+}
+
+test "what depends on a log's looks never raises its price" {
+  order = order_with("premium 9 if clear\ndeduct 4 if stained\ncheck No rot")
+  expect order.terms.quote(cm(430), cm(20)) == 56 * one
+  expect order.by_eye == [
+    "premium 9 if clear (no cell counts on it)",
+    "deduct 4 if stained (the cells assume that it applies)",
+    "No rot",
+  ]
+}
+
+test "the other settings" {
+  order =
+    order_with("prefer 490 cm\nmax butt 60 cm\noverlapping prices highest\nsample grades A, B")
+  expect order.preferred == [cm(490)] and order.sample_grades == ["A", "B"]
+  expect order.terms.butt == ButtLimit { max: cm(60), taper: 12_000 }
+  expect order.terms.overlap == :highest
+}
+
+fn mistake_in(text: Str) -> Text {
+  _ = parse(text, none) catch e { return "{e.line else 0}: {e.message}" }
+  "no mistake"
+}
+
+table Bad   | line: Str                            | message: Str {
+  unknown   | "bonus 5"                            | "7: 'bonus 5' isn't a line that a price list can have"
+  repeated  | "trim 5 cm"                          | "7: this was already set on an earlier line"
+  stray     | "deduct 5 lengths 16 ft"             | "7: 16 ft isn't one of this product's lengths"
+  outside   | "prefer 6 to 7 m"                    | "7: none of this product's lengths is in that range"
+  no_tops   | "price 5 top from 30 cm under 30 cm" | "7: no diameter is in this range"
+  vague     | "price 5 top 20 to 30 cm"            | "7: expected 'from' or 'under', but found '20'"
+  by_looks  | "price 90 if clear"                  | "7: expected the end of the line, but found 'if'"
+  uneven    | "lengths 3 to 4 m by 30 cm"          | "7: those steps miss the last length"
+  too_fine  | "lengths 3 to 4 m by 0 cm"           | "7: lengths have to be at least 1 cm apart"
+  backwards | "lengths 4 to 3 m by 1 m"            | "7: this range runs backwards"
+  nothing   | "lengths 0 m"                        | "7: a length has to be above 0"
+  weight    | "prices per t"                       | "7: say how much wood that is, as in 'prices per t of 1.2 m3'"
+  no_wood   | "prices per t of 0 m3"               | "7: a unit has to be from 0.001 to 1000 m3"
+  no_grade  | "product Pine"                       | "7: expected a species and a grade, as in 'product Spruce, Sawlog'"
+  bare      | "product Pine, Pulp"                 | "7: this product needs a line such as 'lengths 4.3 4.9 m'"
+  dear      | "premium 1000000000"                 | "2: this product's prices and premiums come to over a billion per m3"
+}
+
+test "a mistake is reported with its line" {
+  bad = each(Bad.all)
+  expect mistake_in(minimal + bad.line) == bad.message
+}
+
+test "nothing that a price depends on is guessed" {
+  expect mistake_in("").contains("no line such as 'product")
+  expect mistake_in(minimal.replace("trim 10 cm", "")).contains("'trim 10 cm'")
+  expect mistake_in(minimal.replace("prices per m3", "")).contains("'prices per m3'")
+  expect mistake_in(minimal + "max butt 60 cm").contains("a butt limit needs 'taper")
+}
