@@ -1,0 +1,54 @@
+import ./samples { cm, order_of, sawlogs }
+import ./units { one }
+
+test "columns are found by name, and give their own units" {
+  expect parse("stem, Top_in ,species,length_ft\n7,10,Fir,16.5\n") == [
+    Batch {
+      species: "Fir",
+      grade: "",
+      logs: [PastLog { length: 5_029_200_000, top: 254 * millimetre }],
+    },
+  ]
+}
+
+test "a file with semicolons may have decimal commas" {
+  expect parse("species;length_m;top_cm\nGran;4,95;21\n")[0].logs
+    == [PastLog { length: cm(495), top: cm(21) }]
+}
+
+test "a log suits a product of its species, if its grade is blank or one that the product takes" {
+  sample = parse("""
+    species,grade,length_cm,top_cm
+    SPRUCE,a,400,21
+    spruce,,400,22
+    spruce,C,400,23
+    pine,A,400,24
+    Spruce,A,400,25
+    """)
+  order = Order { ..order_of(sawlogs()), sample_grades: ["A", "B"] }
+  expect logs_for(sample, order).map(log => log.top / cm(1)) == [21, 25, 22]
+}
+
+test "5 m by 20 cm is 0.157 m3, which is 15.70 at 100 a cubic metre" {
+  log = PastLog { length: cm(510), top: cm(20) }
+  expect log.area() * worth(cm(500), 100 * one) / value_per_cent == 1570
+}
+
+fn mistake_in(text: Str) -> Text {
+  _ = parse(text) catch e { return "{e.line else 0}: {e.message}" }
+  "no mistake"
+}
+
+test "a mistake is reported with its line" {
+  header = "species,length_m,top_cm\nfir,4,20\n"
+  for size in ["", "0", "-4", "four", "101"] {
+    expect mistake_in("{header}fir,{size},20").starts_with("3: length_m has to be a size")
+  }
+
+  expect mistake_in("{header}fir,4,1001") == "3: a top can't be over 10 m across"
+  expect mistake_in("{header},4,20") == "3: the species is blank"
+  expect mistake_in("{header}fir,4").starts_with("3: ")
+  expect mistake_in("") == "0: there's no column called species"
+  expect mistake_in("species,length,top_cm").contains("one column called length_mm")
+  expect mistake_in("species,length_m,top_cm,top_in").contains("one column called top_mm")
+}
