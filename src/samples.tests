@@ -1,6 +1,7 @@
 // A harvester and an order for the tests to start from. Sizes are given in centimetres.
 import ./machine { Machine }
 import ./order { Order, Rule, Terms }
+import ./past_logs { PastLog }
 import ./units { centimetre, one }
 
 pub fn cm(size: Int) -> Int { size * centimetre }
@@ -40,3 +41,5 @@ pub fn sawlogs() -> Terms {
 pub fn order_of(terms: Terms) -> Order {
   Order { mill: "Granvik", species: "Spruce", grade: "Sawlog", terms }
 }
+
+pub fn log(length: Int, top: Int) -> PastLog { PastLog { length: cm(length), top: cm(top) } }
