@@ -1,0 +1,194 @@
+// A small world of orders, harvesters and logs, with a slow model of the mill that's written from
+// the spec and shares nothing with the program. Sizes are in millimetres.
+import ./machine { Machine }
+import ./order { Order }
+import ./past_logs { PastLog }
+import ./price_list
+import ./units { millimetre }
+
+// Some lengths are close enough for their classes to collide.
+const all_lengths = [300, 303, 310, 340, 400]
+
+type Few = Int where 1 <= it <= 3
+type Small = Int where 1 <= it <= 6
+type Mark = Int where 0 <= it <= 11
+type LengthSet = Int where 0 <= it < 31
+
+pub data Band { skipped: LengthSet, from: Mark, width: Mark, amount: Small }
+pub data Stem { length: Mark, top: Mark }
+
+pub data World {
+  length_classes: Few,
+  diameter_classes: Few,
+  length_step: Small,
+  diameter_step: Few,
+  window: Small,
+  price_step: Few,
+  trim: Mark,
+  spare_trim: Mark?,
+  butt: Mark?,
+  pays_highest: Bool,
+  first_price: Band,
+  prices: [Band?; 2],
+  premiums: [Band?; 2],
+  deduction: Band?,
+  stems: List<Stem>,
+}
+
+fn Band.lengths(self) -> List<Int> {
+  [0, 1, 2, 3, 4].filter(i => (@skipped >> i) % 2 == 0).map(i => all_lengths[i])
+}
+
+fn Band.covers(self, ordered: Int, top: Int) -> Bool {
+  @lengths().has(ordered) and 10 + @from <= top <= 10 + @from + @width
+}
+
+fn Band.line(self, kind: Str, amount: Int) -> Text {
+  lengths = @lengths().map(length => "{length}").join(" ")
+  "{kind} {amount} top from {10 + @from} mm under {11 + @from + @width} mm lengths {lengths} mm\n"
+}
+
+fn present(bands: [Band?]) -> List<Band> { bands.filter_map(band => band) }
+
+fn World.price_bands(self) -> List<Band> { present(@prices) + [@first_price] }
+
+pub fn World.machine(self) -> Machine {
+  Machine {
+    length_classes: @length_classes,
+    diameter_classes: @diameter_classes,
+    length_step: @length_step * millimetre,
+    diameter_step: @diameter_step * millimetre,
+    window: @window * millimetre,
+    max_length: 410 * millimetre,
+    max_diameter: 22 * millimetre,
+    price_step: @price_step * 10_000,
+    taper: 10_000,
+  }
+}
+
+pub fn World.order(self) -> Order {
+  var text = "mill M\nproduct S, G\nprices per load of 2 m3\nlengths 300 303 310 340 400 mm\n"
+  text += if @spare_trim is some(spare) {
+    "trim {@trim} to {@trim + spare} mm\n"
+  } else {
+    "trim {@trim} mm\n"
+  }
+
+  if @butt is some(butt) { text += "max butt {16 + butt} mm\n" }
+  if @pays_highest { text += "overlapping prices highest\n" }
+  for band in @price_bands() { text += band.line("price", 10 * band.amount) }
+  for band in present(@premiums) { text += band.line("premium", 3 * band.amount) }
+  if @deduction is some(band) { text += band.line("deduct", 5 * band.amount) }
+  price_list.parse(text, @machine().taper)[0]
+}
+
+pub fn Stem.real_length(self) -> Int {
+  [299, 303, 306, 310, 315, 322, 341, 348, 360, 402, 409, 450][@length]
+}
+
+pub fn Stem.real_top(self) -> Int { 10 + @top }
+
+pub fn World.logs(self) -> List<PastLog> {
+  @stems.map(stem => PastLog {
+    length: stem.real_length() * millimetre,
+    top: stem.real_top() * millimetre,
+  })
+}
+
+// What the mill pays for a cubic metre, in ten-thousandths, leaving the butt aside.
+pub fn World.price(self, ordered: Int, top: Int) -> Int? {
+  listed = @price_bands().filter(band => band.covers(ordered, top)).map(band => 10 * band.amount)
+  var amount = try if @pays_highest { listed.max() } else { listed.min() }
+  for band in present(@premiums) {
+    if band.covers(ordered, top) { amount += 3 * band.amount }
+  }
+
+  if @deduction is some(band) and band.covers(ordered, top) { amount -= 5 * band.amount }
+  if amount > 0 { amount * 10_000 / 2 } else { none }
+}
+
+pub fn World.butt_fits(self, length: Int, top: Int) -> Bool {
+  100 * top + length <= 100 * (16 + (@butt else return true))
+}
+
+pub data Cut { ordered: Int, from: Int, under: Int }
+
+pub fn World.cuts(self) -> List<Cut> {
+  var cuts = List<Cut>()
+  for ordered in all_lengths {
+    var from = ordered + @trim
+    while from % @length_step != 0 { from += 1 }
+    fits = if @spare_trim is some(spare) { from + @window <= ordered + @trim + spare } else { true }
+    if fits and from <= 410 { cuts.push(Cut { ordered, from, under: from + @window }) }
+  }
+
+  cuts
+}
+
+// Asks the mill about every millimetre of a cell.
+pub fn World.cell(self, cut: Cut, from: Int, under: Int) -> Int? {
+  if not @butt_fits(cut.under, under) { return none }
+  var lowest = Int.max_value()
+  for ordered in all_lengths.filter(
+    length => cut.ordered <= length and length + @trim < cut.under
+  ) {
+    for top in from..under { lowest = min(lowest, try @price(ordered, top)) }
+  }
+
+  lowest - lowest % (@price_step * 10_000)
+}
+
+// A stem's value, on the program's scale, when it's sold as `ordered` at this price.
+pub fn Stem.value(self, ordered: Int, price: Int) -> i128 {
+  i128(@real_top() * @real_top() * 785_398 / 1_000_000) * ordered * 1000 * price
+}
+
+// What the stems fetch from a grid with these lengths, and diameter classes between these edges.
+pub fn World.value(self, cuts: [Cut], edges: [Int]) -> i128 {
+  var total: i128 = 0
+  for i in 1..edges.size {
+    cells = cuts.map(cut => @cell(cut, edges[i - 1], edges[i]))
+    for stem in @stems.filter(each => edges[i - 1] <= each.real_top() < edges[i]) {
+      var best: i128 = 0
+      for at, cut in cuts {
+        if cut.from <= stem.real_length() and cells[at] is some(price) {
+          best = max(best, stem.value(cut.ordered, price))
+        }
+      }
+
+      total += best
+    }
+  }
+
+  total
+}
+
+fn subsets<T: Copy>(items: [T], most: Int) -> List<List<T>> {
+  var found: List<List<T>> = [[]]
+  for item in items {
+    found += found.filter(some_items => some_items.size < most).map(smaller => smaller + [item])
+  }
+
+  found
+}
+
+// Tries every grid whose diameter boundaries are where some cell's price changes.
+pub fn World.best_value(self) -> i128 {
+  step = @diameter_step
+  var marks = List<Int>()
+  for mark in step..=22 by step {
+    is_last = mark + step > 22
+    if is_last
+        or @cuts().any(cut => @cell(cut, mark - step, mark) != @cell(cut, mark, mark + step)) {
+      marks.push(mark)
+    }
+  }
+
+  var best: i128 = 0
+  for cuts in subsets(@cuts(), @length_classes) {
+    if cuts.any(a => cuts.any(b => a.ordered < b.ordered and a.under > b.from)) { continue }
+    for edges in subsets(marks, @diameter_classes + 1) { best = max(best, @value(cuts, edges)) }
+  }
+
+  best
+}

@@ -1,0 +1,134 @@
+// Chooses which of a mill's lengths get a class, and builds the grid.
+import ./diameters { Score, Strips }
+import ./grid { DiameterClass, Grid }
+import ./machine { Machine }
+import ./order { Order }
+import ./past_logs { PastLog }
+
+// `is_exhaustive` is false if there were too many sets of lengths to try them all.
+pub data Plan { grid: Grid, is_exhaustive: Bool }
+
+// About a second's work, in pairs of edges times classes.
+const default_effort = 200_000_000
+const max_selections = 100_000
+
+// A set of lengths with its best diameter classes. `lengths` are indexes of candidates, and
+// `boundaries` of edges. Each length has at least one enabled cell.
+data Layout {
+  lengths: List<Size> = [],
+  boundaries: List<Size> = [],
+  preferred: Int = 0,
+  score: Score = Score {},
+}
+
+fn Layout.beats(self, other: Layout) -> Bool {
+  if @preferred != other.preferred {
+    @preferred > other.preferred
+  } else {
+    @score.beats(other.score)
+  }
+}
+
+data Search { order: read Order, strips: Strips, max_lengths: Int }
+
+pub fn plan(order: Order, machine: Machine, logs: [PastLog], effort: Int = default_effort) -> Plan {
+  search = Search {
+    order,
+    strips: Strips.of(order, machine, logs),
+    max_lengths: machine.length_classes,
+  }
+
+  edges = search.strips.edges
+  cost = edges.size * edges.size * (machine.length_classes + machine.diameter_classes)
+  var selections = List<List<Size>>()
+  is_exhaustive = search.list_selections([], 0, min(effort / cost, max_selections), edit selections)
+  best = if is_exhaustive { search.best_of(selections) } else { search.best_by_swapping() }
+
+  lengths = best.lengths.map(at => search.strips.candidates[at].class.ordered)
+  var columns = List<DiameterClass>()
+  for i in 1..best.boundaries.size {
+    columns.push(DiameterClass {
+      from: edges[best.boundaries[i - 1]],
+      under: edges[best.boundaries[i]],
+    })
+  }
+
+  grid = Grid.of(order, machine, lengths, columns)
+    else panic("the search keeps to the harvester's limits")
+  Plan { grid, is_exhaustive }
+}
+
+fn Search.layout(self, chosen: [Size]) -> Layout {
+  (score, boundaries) = @strips.best_boundaries(chosen)
+  lengths = chosen.filter(at => has_enabled_cell(@strips.candidates[at].prices, boundaries))
+  preferred = lengths.count(at => @order.preferred.has(@strips.candidates[at].class.ordered))
+  Layout { lengths, boundaries, preferred, score }
+}
+
+fn has_enabled_cell(prices: [Int?], boundaries: [Size]) -> Bool {
+  for i in 1..boundaries.size {
+    if prices[boundaries[i - 1]..boundaries[i]].all(price => price is not none) { return true }
+  }
+
+  false
+}
+
+fn Search.clash(self, a: Size, b: Size) -> Bool {
+  @strips.candidates[min(a, b)].class.under > @strips.candidates[max(a, b)].class.cut
+}
+
+// Lists the ways to fill up `chosen` with candidates from `next` on. Returns false if that comes to
+// more than `limit` selections.
+fn Search.list_selections(
+  self,
+  chosen: [Size],
+  next: Size,
+  limit: Int,
+  edit selections: List<List<Size>>,
+) -> Bool {
+  count = @strips.candidates.size
+  room = @max_lengths - chosen.size
+  var is_full = true
+  for at in next..if room > 0 { count } else { next } {
+    if chosen.last() is some(last) and @clash(last, at) { continue }
+    is_full = false
+    if not @list_selections(chosen + [at], at + 1, limit, edit selections) { return false }
+
+    // Another length never lowers the value, so this one isn't left out if it's in nothing's way.
+    if count - at <= room and (at + 1 == count or not @clash(at, at + 1)) { break }
+  }
+
+  if is_full { selections.push(copy chosen) }
+  selections.size <= limit
+}
+
+fn Search.best_of(self, selections: [List<Size>]) -> Layout {
+  var best = Layout {}
+  for chosen in selections {
+    layout = @layout(chosen)
+    if layout.beats(best) { best = layout }
+  }
+
+  best
+}
+
+// Brings in one length at a time, in place of another if need be, until that no longer helps.
+fn Search.best_by_swapping(self) -> Layout {
+  var best = Layout {}, has_improved = true
+  while has_improved {
+    has_improved = false
+    for at in 0..@strips.candidates.size {
+      if best.lengths.has(at) { continue }
+      layout = @best_of(@selections_with(best.lengths, at))
+      if layout.beats(best) { (best, has_improved) = (layout, true) }
+    }
+  }
+
+  best
+}
+
+fn Search.selections_with(self, chosen: [Size], added: Size) -> List<List<Size>> {
+  joined = (chosen.filter(at => not @clash(at, added)) + [added]).sorted()
+  if joined.size <= @max_lengths { return [joined] }
+  chosen.map(dropped => joined.filter(at => at != dropped))
+}
