@@ -1,4 +1,5 @@
 // A harvester and an order for the tests to start from. Sizes are given in centimetres.
+import ./grid { DiameterClass, Grid }
 import ./machine { Machine }
 import ./order { Order, Rule, Terms }
 import ./past_logs { PastLog }
@@ -26,6 +27,7 @@ pub fn rule(amount: Int, from: Int, under: Int, lengths: List<Int> = [430, 490])
     from: cm(from),
     under: cm(under),
     amount: amount * one,
+    text: "{amount} from {from}",
   }
 }
 
@@ -43,3 +45,13 @@ pub fn order_of(terms: Terms) -> Order {
 }
 
 pub fn log(length: Int, top: Int) -> PastLog { PastLog { length: cm(length), top: cm(top) } }
+
+pub fn grid_of(terms: Terms, machine: Machine, lengths: List<Int>, edges: List<Int>) -> Grid {
+  columns = List.filled_by(edges.size - 1, i => DiameterClass {
+    from: cm(edges[i]),
+    under: cm(edges[i + 1]),
+  })
+
+  ordered = lengths.map(length => units.Distance(cm(length)))
+  Grid.of(order_of(terms), machine, ordered, columns) else panic("the test's classes fit")
+}

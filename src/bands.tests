@@ -1,0 +1,71 @@
+import ./machine { Machine }
+import ./model { World }
+import ./order { Terms }
+import ./samples { cm, grid_of, harvester, rule, sawlogs }
+import ./search
+import ./units { millimetre, one }
+
+fn fates(grid: Grid, ordered: Int) -> List<(Int, Fate)> {
+  of_length(grid, cm(ordered)).map(each => (each.from / cm(1), each.fate))
+}
+
+fn flat(mill_price: Int, cell_price: Int, premiums: List<Text>) -> Fate {
+  :flattened(Flattening { mill_price: mill_price * one, cell_price: cell_price * one, premiums })
+}
+
+test "each size that the mill accepts has a fate" {
+  machine = Machine { ..harvester(), max_diameter: cm(48) }
+  grid = grid_of(sawlogs(), machine, [490], [15, 20, 35, 46])
+  expect fates(grid, 490) == [
+    (16, :left_out(:mixed_cell)),
+    (20, :kept),
+    (24, :kept),
+    (30, flat(68, 60, ["8 from 30"])),
+    (35, flat(68, 55, ["8 from 30"])),
+    (40, flat(60, 55, [])),
+    (45, :kept),
+    (46, :left_out(:no_diameter_class)),
+    (48, :left_out(:too_thick)),
+  ]
+  expect fates(grid, 430).all(((_, fate)) => fate == :left_out(:no_length_class))
+}
+
+test "a length that can't be cut says why" {
+  short = grid_of(sawlogs(), Machine { ..harvester(), max_length: cm(450) }, [430], [16, 50])
+  expect fates(short, 490)[0].1 == :left_out(:too_long)
+  tight = grid_of(Terms { ..sawlogs(), max_trim: cm(12) }, harvester(), [], [16, 50])
+  expect fates(tight, 490)[0].1 == :left_out(:too_much_trim)
+}
+
+test "a premium that vanishes in the rounding counts as flattened" {
+  coarse = Machine { ..harvester(), price_step: 10 * one }
+  expect fates(grid_of(sawlogs(), coarse, [490], [30, 40]), 490)
+    .has((30, flat(68, 60, ["8 from 30"])))
+  finer = Machine { ..harvester(), price_step: 5 * one }
+  expect fates(grid_of(sawlogs(), finer, [490], [30, 40]), 490).has((30, :kept))
+}
+
+test "the bands hold just what the model's mill accepts, and hide no loss" (world: World) {
+  grid = search.plan(world.order(), world.machine(), world.logs()).grid
+  for ordered in grid.order.terms.lengths {
+    bands = of_length(grid, ordered)
+    row = grid.rows.first_where(each => each.class.ordered == ordered)
+    for top in 0..40 {
+      found = bands.filter(each => each.from <= top * millimetre < each.under)
+      price = world.price(ordered / millimetre, top)
+      if price is none or not world.butt_fits(ordered / millimetre + world.trim, top) {
+        expect found.is_empty()
+        continue
+      }
+
+      [only] = found else panic("an accepted size is in one band")
+      at = grid.columns.find_where(column => column.from <= top * millimetre < column.under)
+      cell: Int? = if row is some(cells) and at is some(i) { cells.cells[i] } else { none }
+      expect only.mill_price == price and only.cell_price == cell
+      expect (only.fate is :left_out(_)) == (cell is none)
+      if cell is some(promised) and only.mill_price - promised >= world.price_step * one {
+        expect only.fate is :flattened(_)
+      }
+    }
+  }
+}
