@@ -1,5 +1,6 @@
 // A small world of orders, harvesters and logs, with a slow model of the mill that's written from
 // the spec and shares nothing with the program. Sizes are in millimetres.
+import ./grid { Grid }
 import ./machine { Machine }
 import ./order { Order }
 import ./past_logs { PastLog }
@@ -191,4 +192,35 @@ pub fn World.best_value(self) -> i128 {
   }
 
   best
+}
+
+// What the stems fetch with no grid in the way.
+pub fn World.mill_value(self) -> i128 {
+  var total: i128 = 0
+  for stem in @stems {
+    var best: i128 = 0
+    for ordered in all_lengths {
+      fits = ordered + @trim <= stem.real_length() and @butt_fits(ordered + @trim, stem.real_top())
+      if fits and @price(ordered, stem.real_top()) is some(price) {
+        best = max(best, stem.value(ordered, price))
+      }
+    }
+
+    total += best
+  }
+
+  total
+}
+
+pub fn cuts_of(grid: Grid) -> List<Cut> {
+  grid.rows.map(row => Cut {
+    ordered: row.class.ordered / millimetre,
+    from: row.class.cut / millimetre,
+    under: row.class.under / millimetre,
+  })
+}
+
+pub fn edges_of(grid: Grid) -> List<Int> {
+  first = grid.columns.first() else return []
+  [first.from / millimetre] + grid.columns.map(column => column.under / millimetre)
 }

@@ -1,4 +1,4 @@
-import ./model { Cut, World }
+import ./model { World, cuts_of, edges_of }
 import ./order { Terms }
 import ./samples { cm, harvester, log, order_of, rule, sawlogs }
 import ./units { millimetre }
@@ -46,19 +46,6 @@ test "among too many lengths to try in every combination, swapping finds the sam
   logs = [335, 380, 415, 470, 525, 600].map(length => log(length, 20))
   found = plan(order_of(terms), Machine { ..harvester(), length_classes: 6 }, logs)
   expect not found.is_exhaustive and lengths_of(found) == [325, 370, 405, 460, 515, 590]
-}
-
-fn cuts_of(grid: Grid) -> List<Cut> {
-  grid.rows.map(row => Cut {
-    ordered: row.class.ordered / millimetre,
-    from: row.class.cut / millimetre,
-    under: row.class.under / millimetre,
-  })
-}
-
-fn edges_of(grid: Grid) -> List<Int> {
-  first = grid.columns.first() else return []
-  [first.from / millimetre] + grid.columns.map(column => column.under / millimetre)
 }
 
 test "each cell is what the model's mill pays, however the lengths were found" (

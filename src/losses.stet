@@ -1,0 +1,125 @@
+// Values the past logs at the mill's prices and at the grid's, and says where the difference went.
+import ./bands { Band, Fate }
+import ./grid { Grid }
+import ./past_logs { PastLog, worth }
+import ./units { Distance }
+
+// The past logs that lose value for one reason, and how much they lose.
+pub data Loss { logs: Int = 0, value: i128 = 0 }
+
+fn Loss.add(edit self, other: Loss) {
+  @logs += other.logs
+  @value += other.value
+}
+
+// Sizes that are left out or flattened.
+pub data Finding { lengths: List<Distance>, from: Int, under: Int, fate: Fate, loss: Loss }
+
+// What logs fetch if each is cut back to its best length.
+pub data Values { at_mill: i128 = 0, in_grid: i128 = 0 }
+
+// A log's loss is put down to the size at which the mill would pay most for it. So the findings and
+// the two kinds of rounding add up to the difference between the totals.
+pub type Account {
+  pub readonly grid: Grid,
+  pub readonly logs: Int = 0,  // This counts the past logs that the mill would buy.
+  pub readonly totals: Values = Values {},
+  pub readonly rounded_cuts: Loss = Loss {},
+  pub readonly rounded_prices: Loss = Loss {},
+  lengths: List<Length>,
+}
+
+// `cut` is none if the length has no class. There's a loss for each band.
+data Length { ordered: Distance, cut: Distance?, bands: List<Band>, losses: List<Loss> }
+
+pub fn Account.new(take grid: Grid) -> Account {
+  lengths = grid.order.terms.lengths.map(ordered => {
+    found = bands.of_length(grid, ordered)
+    cut = grid.rows.first_where(row => row.class.ordered == ordered)?.class.cut
+    Length { ordered, cut, losses: List.filled(found.size, Loss {}), bands: found }
+  })
+
+  Account { grid, lengths }
+}
+
+fn Length.band_of(self, log: PastLog) -> Size? {
+  at = @bands.partition_point(band => band.under <= log.top)
+  if at < @bands.size and @bands[at].from <= log.top { at } else { none }
+}
+
+fn Length.can_be_cut_from(self, log: PastLog) -> Bool { @cut is some(cut) and cut <= log.length }
+
+// Counts a past log, and returns its values, or none if the mill wouldn't buy it.
+pub fn Account.add(edit self, log: PastLog) -> Values? {
+  var values = Values {}, best: (Size, Size)? = none
+  area = log.area()
+  for i, length in @lengths {
+    if length.ordered + @grid.order.terms.min_trim > log.length { break }
+    at = length.band_of(log) else continue
+    band = length.bands[at]
+    at_mill = area * worth(length.ordered, band.mill_price)
+    if at_mill >= values.at_mill { (values.at_mill, best) = (at_mill, (i, at)) }
+    if band.cell_price is some(price) and length.can_be_cut_from(log) {
+      values.in_grid = max(values.in_grid, area * worth(length.ordered, price))
+    }
+  }
+
+  (length_at, band_at) = try best
+  @logs += 1
+  @totals.at_mill += values.at_mill
+  @totals.in_grid += values.in_grid
+  if values.in_grid < values.at_mill {
+    @blame(length_at, band_at, log, Loss { logs: 1, value: values.at_mill - values.in_grid })
+  }
+
+  values
+}
+
+fn Account.blame(edit self, length_at: Size, band_at: Size, log: PastLog, loss: Loss) {
+  edit length = @lengths[length_at]
+  band = length.bands[band_at]
+  if band.cell_price is not none and not length.can_be_cut_from(log) {
+    @rounded_cuts.add(loss)
+  } else if band.fate is :kept {
+    @rounded_prices.add(loss)
+  } else {
+    length.losses[band_at].add(loss)
+  }
+}
+
+// Returns every size that's left out or flattened, whether or not the sample has it, with the
+// largest losses first. Lengths that lose the same diameters in the same way share a finding.
+pub fn Account.findings(self) -> List<Finding> {
+  var shared = Map<(Int, Int, Fate), Finding>()
+  for length in @lengths {
+    for finding in length.findings() {
+      key = (finding.from, finding.under, finding.fate)
+      edit all = shared.get_or_insert(key, Finding { ..finding, lengths: [], loss: Loss {} })
+      all.lengths.push(length.ordered)
+      all.loss.add(finding.loss)
+    }
+  }
+
+  shared.values().sorted_by(finding => -finding.loss.value)
+}
+
+fn Length.findings(self) -> List<Finding> {
+  var found = List<Finding>()
+  for at, band in @bands {
+    if band.fate is :kept { continue }
+    if edit found.last() is some(last) and last.under == band.from and last.fate == band.fate {
+      last.under = band.under
+      last.loss.add(@losses[at])
+    } else {
+      found.push(Finding {
+        lengths: [@ordered],
+        from: band.from,
+        under: band.under,
+        fate: band.fate,
+        loss: @losses[at],
+      })
+    }
+  }
+
+  found
+}
