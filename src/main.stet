@@ -5,10 +5,12 @@ import system
 import unicode
 import ./grid_file
 import ./lines { Mistake }
+import ./losses { Account }
 import ./machine { Machine }
 import ./order { Order }
 import ./past_logs
 import ./price_list
+import ./report
 import ./search
 
 // Converts mills' price lists into a harvester's length and diameter price grids.
@@ -78,6 +80,18 @@ fn run(options: Options) {
   grids = grid_file.write(plans.map(plan => plan.grid))
   io.save_or_print(options.out.path(), add => add(grids)) catch e {
     fail Failure { exit_code: output_lost, message: "the grids weren't saved: {e.unquoted()}" }
+  }
+
+  var parts = List<Text>()
+  for plan in plans {
+    var account = Account(plan.grid)
+    for log in past_logs.logs_for(sample, plan.grid.order) { _ = account.add(log) }
+    parts.push(report.product(account, plan.is_exhaustive))
+  }
+
+  io.write_stdout(parts.join("\n")) catch e {
+    message = "the grids were saved, but the report is incomplete: {e.unquoted()}"
+    fail Failure { exit_code: output_lost, message }
   }
 }
 

@@ -46,9 +46,11 @@ pub fn Unit.distance(self, number: Number) -> Distance? {
 }
 
 // Writes a distance in this unit, to the nearest ten-thousandth, as in "16.5 ft".
-pub fn Unit.text(self, distance: Distance) -> Text {
+pub fn Unit.text(self, distance: Distance) -> Text { "{@number_text(distance)} {@symbol()}" }
+
+pub fn Unit.number_text(self, distance: Distance) -> Text {
   number = (distance * one + @nanometres / 2) / @nanometres
-  "{FourPlaces.units(number).text().without_trailing_zeros()} {@symbol()}"
+  FourPlaces.units(number).text().without_trailing_zeros()
 }
 
 pub fn in_millimetres(distance: Int) -> Text {

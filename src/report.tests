@@ -1,0 +1,76 @@
+import ./machine { Machine }
+import ./order { ButtLimit, Terms }
+import ./past_logs { PastLog }
+import ./samples { cm, grid_of, harvester, log, order_of, rule, sawlogs }
+import ./search
+import ./units { one }
+
+fn report_on(grid: Grid, logs: [PastLog], is_exhaustive: Bool = true) -> Text {
+  var account = Account(grid)
+  for each in logs { _ = account.add(each) }
+  product(account, is_exhaustive)
+}
+
+// The premium is 8 on 0.3464 m3, and the thin log is 0.0985 m3 at 60.
+const expected = """
+  Granvik: Spruce, Sawlog
+  =======================
+  Price per m3, by top diameter in mm. A range stops just short of its second number.
+
+  Ordered  Cut, cm  150-200  200-450
+    4.3 m  440-444      off    60.00
+    4.9 m  500-504      off    60.00
+
+  Value of 2 past logs: 29.46 at the mill's prices, 20.78 in this grid, 8.68 lost (29.5%).
+
+  Acceptable sizes left out
+    Lengths     Top, mm  Logs  Lost  Why
+    4.3, 4.9 m  160-200     1  5.91  shares a cell with sizes that the mill refuses
+    4.3, 4.9 m  450-500     0  0.00  no diameter class
+
+  Premiums and prices flattened
+    Lengths  Top, mm  Logs  Lost   Mill   Cell  Why
+    4.9 m    300-400     1  2.77  68.00  60.00  8 from 30
+
+  Notes
+    - Where '70 from 24' overlaps '60 from 16', the lower price is used.
+
+  """
+
+test "a product's report" {
+  grid = grid_of(sawlogs(), harvester(), [430, 490], [15, 20, 45])
+  expect report_on(grid, [log(500, 30), log(500, 16)]) == expected
+}
+
+test "conditions, butt limits and dropped preferences are all mentioned" {
+  terms = Terms { ..sawlogs(), butt: ButtLimit { max: cm(55), taper: 12_500 } }
+  order = Order { ..order_of(terms), preferred: [cm(490)], by_eye: ["No rot\u{1b}"] }
+  text = report_on(
+    search.plan(order, Machine { ..harvester(), max_length: cm(450) }, []).grid,
+    [],
+    false,
+  )
+  expect text.contains("Butt at most 550 mm") and text.contains("tapers 12.5 mm per m")
+  expect text.contains("- No rot\u{fffd}\n")
+  expect text.contains("The mill prefers 4.9 m, which this grid leaves out.")
+  expect text.contains("No past log suits this product") and text.contains("a better one may exist")
+}
+
+test "a product with no grid still lists what's left out" {
+  terms = Terms { ..sawlogs(), prices: [order.Rule { ..rule(60, 16, 0), under: no_upper_limit }] }
+  text = report_on(grid_of(terms, Machine { ..harvester(), max_length: cm(300) }, [], [0]), [])
+  expect text.contains("No cell can be enabled")
+  expect text.contains("4.3, 4.9 m  160 and up     0  0.00  longer than the harvester cuts")
+}
+
+test "both kinds of rounding are reported" {
+  machine = Machine { ..harvester(), length_step: cm(7), price_step: 7 * one }
+  text = report_on(grid_of(sawlogs(), machine, [490], [16, 30]), [log(503, 20), log(504, 20)])
+  expect text.contains("- 9.24 on 1 log just too short")
+  expect text.contains("- 0.62 on 1 log from prices that were rounded down")
+}
+
+test "three lengths in a row are written as a range" {
+  order = order_of(Terms { ..sawlogs(), lengths: [cm(310), cm(340), cm(370), cm(400), cm(430)] })
+  expect lengths_text(order, [cm(310), cm(370), cm(400), cm(430)]) == "3.1, 3.7 to 4.3 m"
+}
