@@ -1,17 +1,17 @@
-// Reads the files that the command line names, and writes the grids. Only this module uses ports.
+// Reads the files that the command line names, and writes the grids and the report.
+// Only this module uses ports.
 import cli
 import io
 import system
 import unicode
 import ./grid_file
 import ./lines { Mistake }
-import ./losses { Account }
 import ./machine { Machine }
 import ./order { Order }
 import ./past_logs
 import ./price_list
-import ./report
 import ./search
+import ./summary
 
 // Converts mills' price lists into a harvester's length and diameter price grids.
 data Options {
@@ -82,14 +82,7 @@ fn run(options: Options) {
     fail Failure { exit_code: output_lost, message: "the grids weren't saved: {e.unquoted()}" }
   }
 
-  var parts = List<Text>()
-  for plan in plans {
-    var account = Account(plan.grid)
-    for log in past_logs.logs_for(sample, plan.grid.order) { _ = account.add(log) }
-    parts.push(report.product(account, plan.is_exhaustive))
-  }
-
-  io.write_stdout(parts.join("\n")) catch e {
+  io.write_stdout(summary.full_report(plans, sample)) catch e {
     message = "the grids were saved, but the report is incomplete: {e.unquoted()}"
     fail Failure { exit_code: output_lost, message }
   }

@@ -58,8 +58,18 @@ fn refusal(exit_code: u8, message: Str) -> CommandResult {
 
 test "a price list in feet and inches becomes a metric grid" with scenarios {
   with_tool(() => {
-    expect run_command("{inputs} --out grids").exit_code == 0
+    result = run_command("{inputs} --out grids")
+    expect result.exit_code == 0 and result.stderr == ""
     expect read_file("grids") == expected_grids
+    for line in [
+      "120.00  111.11  premium 40 top from 14 in lengths 16 ft",
+      "longer than the harvester cuts",
+      "- premium 60 if no live knots (no cell counts on it)",
+      "- No metal",
+      "- No product takes Larch (1 log).",
+    ] {
+      expect result.stdout.contains(line)
+    }
   })
 }
 

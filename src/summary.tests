@@ -1,0 +1,33 @@
+import ./order { Terms }
+import ./samples { grid_of, harvester, log, rule, sawlogs }
+
+// At 4.9 m, a log of 20 cm is 0.1539 m3, and one of 10 cm is 0.0385 m3. The first grid has no class
+// for either, so the thicker one falls back to the cheaper product.
+const expected = """
+  All products
+  ============
+  Product                           Logs  At mill  In grid  Lost   Share
+  Granvik: Spruce, Sawlog              1     9.24     0.00  9.24  100.0%
+  Granvik: Spruce, Sawlog              2     5.77     5.77  0.00    0.0%
+  Each log once, at its best price     2    10.39     5.77  4.62   44.4%
+
+  In the sample
+    - More than one product takes 1 log.
+    - No product takes the size of 1 log.
+    - No product takes Spruce, Rotten (2 logs).
+
+  """
+
+test "a log that two products take is counted once" {
+  cheap = Terms { ..sawlogs(), prices: [rule(30, 8, 30)] }
+  grids = [
+    grid_of(sawlogs(), harvester(), [490], [25, 30]),
+    grid_of(cheap, harvester(), [490], [8, 30]),
+  ]
+  sample = [
+    Batch { species: "Spruce", grade: "", logs: [log(500, 20), log(500, 10), log(200, 20)] },
+    Batch { species: "Spruce", grade: "Rotten", logs: [log(500, 20), log(500, 20)] },
+  ]
+  text = full_report(grids.map(grid => Plan { grid, is_exhaustive: true }), sample)
+  expect text[text.find_bytes("All products") else 0..] == expected
+}
