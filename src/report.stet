@@ -72,7 +72,7 @@ fn grid_table(grid: Grid) -> Text {
 
 fn totals(account: Account) -> Text {
   if account.logs == 0 {
-    return "No past log suits this product, so its classes just cover as much as they can."
+    return "No past log suits this product, so the sample played no part in its grid."
   }
 
   Values { at_mill, in_grid } = account.totals

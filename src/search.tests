@@ -1,5 +1,5 @@
 import ./model { World, cuts_of, edges_of }
-import ./order { Terms }
+import ./order { ButtLimit, Terms }
 import ./samples { cm, harvester, log, order_of, rule, sawlogs }
 import ./units { millimetre }
 
@@ -17,6 +17,24 @@ test "a preferred length is kept even where another would earn more" {
   order = Order { ..order_of(sawlogs()), preferred: [cm(490)] }
   logs = [log(500, 20), log(440, 20)]
   expect lengths_of(plan(order, one_length(), logs, each(0, default_effort))) == [490]
+}
+
+test "of two lengths whose classes would overlap, the better one is kept" {
+  terms = Terms {
+    lengths: [cm(430), cm(432)],
+    min_trim: cm(10),
+    prices: [rule(60, 16, 50, [430, 432])],
+  }
+
+  expect lengths_of(plan(order_of(terms), harvester(), [log(500, 20)])) == [432]
+  expect lengths_of(plan(order_of(terms), harvester(), [log(441, 20)])) == [430]
+}
+
+test "each length can keep its own limit from the butt" {
+  terms = Terms { ..sawlogs(), adjustments: [], butt: ButtLimit { max: cm(50), taper: 20_000 } }
+  grid = plan(order_of(terms), harvester(), []).grid
+  expect grid.columns.map(column => column.under / cm(1)) == [39, 41]
+  expect grid.rows[0].cells[1] is not none and grid.rows[1].cells[1] is none
 }
 
 test "with no sample, the classes still cover what they can" {

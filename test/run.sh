@@ -24,3 +24,10 @@ code=0
 [ "$code" = 2 ]
 grep -qF 'would overwrite mill' errors
 grep -qxF 'mill M' mill
+
+# The example in README.md runs.
+example=$(dirname "$0")/../example
+"$PROGRAM" --machine "$example/harvester.txt" --logs "$example/past-logs.csv" --out grids.csv \
+  "$example/granvik.txt" "$example/northfork.txt" > report
+grep -qxF 'Northfork,Spruce,#2 Saw,487.68,503,507,305,555,yes,79.50' grids.csv
+grep -qF '87.04 lost (5.6%)' report

@@ -1,0 +1,38 @@
+#!/bin/sh
+# Runs $PROGRAM on far more than a crew would have: a million past logs, and a product with 301
+# lengths and 100 premiums, which is too many to search exhaustively.
+set -e
+
+cat > harvester <<END
+length classes 12
+diameter classes 12
+length step 1 cm
+diameter step 1 mm
+cutting window 4 cm
+max length 6.5 m
+max diameter 70 cm
+taper 12 mm per m
+END
+
+awk 'BEGIN {
+  print "mill Big\nprices per m3\ntrim 10 cm\nmax butt 65 cm"
+  print "product Pine, Any length\nlengths 3 to 6 m by 1 cm\nprice 50 top from 10 cm"
+  for (i = 0; i < 100; i++)
+    printf "premium %d top from %d mm lengths %d to %d cm\n", 1 + i % 4, 120 + 4 * i, 300 + 2 * i, 340 + 2 * i
+  for (p = 0; p < 3; p++) {
+    printf "product Spruce, Grade %d\nlengths 3.1 to 6.1 m by 20 cm\nprice 60 top from 14 cm\n", p
+    for (i = 0; i < 12; i++)
+      printf "premium 2 top from %d mm lengths %d to 610 cm\n", 160 + 25 * i + p, 310 + 20 * i
+  }
+}' > mill
+
+awk 'BEGIN {
+  print "species,length_cm,top_mm"
+  for (i = 0; i < 1000000; i++)
+    printf "%s,%d,%d\n", i % 2 ? "Pine" : "Spruce", 300 + (i * 7) % 331, 80 + (i * 13) % 499
+}' > logs
+
+"$PROGRAM" --machine harvester --logs logs --out grids mill > report
+grep -qF 'a better one may exist' report
+grep -qF 'Each log once' report
+[ "$(grep -c '^Big,Pine,' grids)" = 144 ]
