@@ -4,6 +4,7 @@
 - **Which harvester?** The spec names no make or file format, so the grids are written as CSV and shown in the report for keying in.
 - **What does a mill pay where two of its price lines overlap?** The lowest is assumed, since that can't promise too much. A price list can say otherwise.
 - **What about prices that depend on how a log looks?** A premium of that kind is never in a cell, and a deduction always is, for the same reason.
+- **Should a grid allow for other mills' grids?** Each is chosen on its own, from every past log that suits its product, so it still works when another mill's quota is full. Only the report's last table counts a log once.
 
 ## Rules that must always hold
 1. A cell is enabled only if every log in its size range meets the mill's size limits.
@@ -12,4 +13,19 @@
 4. No cell promises more than the mill would pay.
 5. A grid never has more classes, or finer ones, than the harvester accepts.
 6. Nothing is lost silently: every acceptable size left out, every flattened premium and every condition to judge by eye is in the report.
-7. A run that fails leaves the last grids, and the inputs, as they were.
+7. Inputs are never overwritten, bad input never replaces the last grids, and the grids are never half written.
+
+## Other rules
+- A mill scales a log as the longest ordered length that it holds with trim. If a cutting window reaches the next ordered length, the cell gets the lower of the prices.
+- A length whose cutting window would overshoot the mill's most trim gets no class.
+- A size whose price comes to nothing after deductions counts as not bought. A cell whose price only rounds down to 0 stays enabled.
+- Diameter classes follow each other with no gaps, and a boundary is only put at a step next to one of the mill's limits, or at the harvester's own.
+- Of the grids that it tries, the search takes the one with most preferred lengths, then most value on the sample, then the widest and best paid cells, then fewest diameter classes. A length with no enabled cell is dropped.
+- A past log is valued as one piece, cut back to whichever length pays most, with its top unchanged and the offcut worth nothing. Its volume is its top's area times the ordered length, so values are estimates for comparing losses.
+- A log's loss is put down to the size at which the mill would pay most for it. "The mill's prices" leave out premiums that are judged by eye, and allow for such deductions, as the cells do.
+- Tops that would fit a butt limit only with less than the steepest taper aren't listed as left out. The limit is listed to judge by eye.
+- A product that the harvester can't make at all is reported, has no rows in the CSV, and isn't an error. Nor is a sample with no rows.
+- Species, grades and products are compared without regard to case. A product can't be listed twice, and a setting can't be given twice for one product.
+- A sample may be separated by commas, semicolons, tabs or bars. With semicolons it may have decimal commas.
+- The grids are saved before the report is printed.
+- Numbers are refused outside these ranges: sizes up to 100 m, a past log's top up to 10 m, 1 to 100 classes, a range of lengths in steps of 1 cm or more, units of 0.001 to 1000 m3, and prices up to a billion per m3.
