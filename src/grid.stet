@@ -26,6 +26,10 @@ pub type Grid {
     @order.terms.lengths.has(row.class.ordered)
       and row.class.cut >= row.class.ordered + @order.terms.min_trim
   }
+  // It's rounded up by less than one of the harvester's steps.
+  claim every row in @rows {
+    row.class.cut - @machine.length_step < row.class.ordered + @order.terms.min_trim
+  }
   // The mill accepts every log in an enabled cell, and pays at least the cell's price.
   claim every row in @rows { is_safe_row(@order.terms, row, @columns) }
   // Classes never overlap.
@@ -180,6 +184,8 @@ pub fn Grid.of(
   lengths: [Distance],
   columns: [DiameterClass],
 ) -> Grid? {
+  claim if result is some(grid) { identical(grid.order, order) and grid.machine == machine }
+
   if lengths.size > machine.length_classes or columns.size > machine.diameter_classes {
     return none
   }
