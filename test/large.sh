@@ -1,6 +1,6 @@
 #!/bin/sh
-# Runs $PROGRAM on far more than a crew would have: a million past logs, and a product with 301
-# lengths and 100 premiums, which is too many to search exhaustively.
+# Runs $PROGRAM on more than a crew would have, including a product with 301 lengths, which is too
+# many to search exhaustively. slow/largest.sh runs this with more logs and premiums.
 set -e
 
 cat > harvester <<END
@@ -14,10 +14,10 @@ max diameter 70 cm
 taper 12 mm per m
 END
 
-awk 'BEGIN {
+awk -v premiums="${PREMIUMS:-10}" 'BEGIN {
   print "mill Big\nprices per m3\ntrim 10 cm\nmax butt 65 cm"
   print "product Pine, Any length\nlengths 3 to 6 m by 1 cm\nprice 50 top from 10 cm"
-  for (i = 0; i < 100; i++)
+  for (i = 0; i < 100; i += 100 / premiums)
     printf "premium %d top from %d mm lengths %d to %d cm\n", 1 + i % 4, 120 + 4 * i, 300 + 2 * i, 340 + 2 * i
   for (p = 0; p < 3; p++) {
     printf "product Spruce, Grade %d\nlengths 3.1 to 6.1 m by 20 cm\nprice 60 top from 14 cm\n", p
@@ -26,9 +26,9 @@ awk 'BEGIN {
   }
 }' > mill
 
-awk 'BEGIN {
+awk -v logs="${LOGS:-100000}" 'BEGIN {
   print "species,length_cm,top_mm"
-  for (i = 0; i < 1000000; i++)
+  for (i = 0; i < logs; i++)
     printf "%s,%d,%d\n", i % 2 ? "Pine" : "Spruce", 300 + (i * 7) % 331, 80 + (i * 13) % 499
 }' > logs
 

@@ -1,0 +1,4 @@
+#!/bin/sh
+# A million past logs and 100 premiums. Run it in an empty folder, with PROGRAM set.
+set -e
+LOGS=1000000 PREMIUMS=100 sh "$(dirname "$0")/../test/large.sh"
