@@ -24,6 +24,10 @@ pub fn Score.beats(self, other: Score) -> Bool {
   (@value, @coverage) > (other.value, other.coverage)
 }
 
+pub fn Score.plus(self, other: Score) -> Score {
+  Score { value: @value + other.value, coverage: @coverage + other.coverage }
+}
+
 pub fn Strips.of(order: Order, machine: Machine, logs: [PastLog]) -> Strips {
   var classes = List<LengthClass>()
   for ordered in order.terms.lengths {
@@ -89,28 +93,31 @@ pub fn Strips.best_boundaries(self, chosen: [Size]) -> (Score, List<Size>) {
   // best[count][end] is for `count` classes that end at edge `end`. They may begin anywhere.
   var best = List.filled(@max_classes + 1, List<Partial?>.filled(size, none))
   best[0] = List<Partial?>.filled(size, Partial { score: Score {}, start: 0 })
-  for start in 0..size - 1 {
+  @each_class(chosen, (start, end, _, added) => {
+    for count in 0..@max_classes {
+      before = best[count][start] else continue
+      score = before.score.plus(added)
+      if best[count + 1][end] is some(known) and not score.beats(known.score) { continue }
+      best[count + 1][end] = Partial { score, start }
+    }
+  })
+
+  trace_back(best)
+}
+
+// Visits each class that there could be, in order of its first edge. `visit` gets the indexes of
+// its two edges, its price for each of these candidates, and its score.
+pub fn Strips.each_class(self, chosen: [Size], visit: fn(Size, Size, [Int?], Score)) {
+  for start in 0..@edges.size - 1 {
     var prices = chosen.map(at => @candidates[at].prices[start])
-    for end in start + 1..size {
+    for end in start + 1..@edges.size {
       for i, at in chosen {
         prices[i] = lower(prices[i], @candidates[at].prices[end - 1])
       }
 
-      added = @class_score(chosen, prices, start, end)
-      for count in 0..@max_classes {
-        before = best[count][start] else continue
-        score = Score {
-          value: before.score.value + added.value,
-          coverage: before.score.coverage + added.coverage,
-        }
-
-        if best[count + 1][end] is some(known) and not score.beats(known.score) { continue }
-        best[count + 1][end] = Partial { score, start }
-      }
+      visit(start, end, prices, @class_score(chosen, prices, start, end))
     }
   }
-
-  trace_back(best)
 }
 
 fn lower(a: Int?, b: Int?) -> Int? { min(try a, try b) }

@@ -29,6 +29,7 @@ pub data World {
   spare_trim: Mark?,
   butt: Mark?,
   pays_highest: Bool,
+  prefers: [Bool; 5],
   first_price: Band,
   prices: [Band?; 2],
   premiums: [Band?; 2],
@@ -52,6 +53,10 @@ fn Band.line(self, kind: Str, amount: Int) -> Text {
 fn present(bands: [Band?]) -> List<Band> { bands.filter_map(band => band) }
 
 fn World.price_bands(self) -> List<Band> { present(@prices) + [@first_price] }
+
+pub fn World.preferred(self) -> List<Int> {
+  [0, 1, 2, 3, 4].filter(i => @prefers[i]).map(i => all_lengths[i])
+}
 
 pub fn World.machine(self) -> Machine {
   Machine {
@@ -77,6 +82,7 @@ pub fn World.order(self) -> Order {
 
   if @butt is some(butt) { text += "max butt {16 + butt} mm\n" }
   if @pays_highest { text += "overlapping prices highest\n" }
+  for length in @preferred() { text += "prefer {length} mm\n" }
   for band in @price_bands() { text += band.line("price", 10 * band.amount) }
   for band in present(@premiums) { text += band.line("premium", 3 * band.amount) }
   if @deduction is some(band) { text += band.line("deduct", 5 * band.amount) }
@@ -164,7 +170,7 @@ pub fn World.value(self, cuts: [Cut], edges: [Int]) -> i128 {
   total
 }
 
-fn subsets<T: Copy>(items: [T], most: Int) -> List<List<T>> {
+pub fn subsets<T: Copy>(items: [T], most: Int) -> List<List<T>> {
   var found: List<List<T>> = [[]]
   for item in items {
     found += found.filter(some_items => some_items.size < most).map(smaller => smaller + [item])
@@ -173,8 +179,20 @@ fn subsets<T: Copy>(items: [T], most: Int) -> List<List<T>> {
   found
 }
 
+// How many preferred lengths have an enabled cell in such a grid, and then what the stems fetch.
+pub fn World.merit(self, cuts: [Cut], edges: [Int]) -> (Int, i128) {
+  var served = Set<Int>()
+  for cut in cuts.filter(each => @preferred().has(each.ordered)) {
+    for i in 1..edges.size {
+      if @cell(cut, edges[i - 1], edges[i]) is not none { served.add(cut.ordered) }
+    }
+  }
+
+  (served.size, @value(cuts, edges))
+}
+
 // Tries every grid whose diameter boundaries are where some cell's price changes.
-pub fn World.best_value(self) -> i128 {
+pub fn World.best_merit(self) -> (Int, i128) {
   step = @diameter_step
   var marks = List<Int>()
   for mark in step..=22 by step {
@@ -185,10 +203,13 @@ pub fn World.best_value(self) -> i128 {
     }
   }
 
-  var best: i128 = 0
+  var best: (Int, i128) = (0, 0)
   for cuts in subsets(@cuts(), @length_classes) {
     if cuts.any(a => cuts.any(b => a.ordered < b.ordered and a.under > b.from)) { continue }
-    for edges in subsets(marks, @diameter_classes + 1) { best = max(best, @value(cuts, edges)) }
+    for edges in subsets(marks, @diameter_classes + 1) {
+      merit = @merit(cuts, edges)
+      if merit > best { best = merit }
+    }
   }
 
   best

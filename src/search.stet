@@ -4,6 +4,7 @@ import ./grid { DiameterClass, Grid }
 import ./machine { Machine }
 import ./order { Order }
 import ./past_logs { PastLog }
+import ./preferences
 
 // `is_exhaustive` is false if there were too many sets of lengths to try them all.
 pub data Plan { grid: Grid, is_exhaustive: Bool }
@@ -29,10 +30,10 @@ fn Layout.beats(self, other: Layout) -> Bool {
   }
 }
 
-data Search { order: read Order, strips: Strips, max_lengths: Int }
+data Search { order: read Order, strips: Strips, max_lengths: Int, is_exhaustive: Bool = true }
 
 pub fn plan(order: Order, machine: Machine, logs: [PastLog], effort: Int = default_effort) -> Plan {
-  search = Search {
+  var search = Search {
     order,
     strips: Strips.of(order, machine, logs),
     max_lengths: machine.length_classes,
@@ -41,8 +42,8 @@ pub fn plan(order: Order, machine: Machine, logs: [PastLog], effort: Int = defau
   edges = search.strips.edges
   cost = edges.size * edges.size * (machine.length_classes + machine.diameter_classes)
   var selections = List<List<Size>>()
-  is_exhaustive = search.list_selections([], 0, min(effort / cost, max_selections), edit selections)
-  best = if is_exhaustive { search.best_of(selections) } else { search.best_by_swapping() }
+  has_all = search.list_selections([], 0, min(effort / cost, max_selections), edit selections)
+  best = if has_all { search.best_of(selections) } else { search.best_by_swapping() }
 
   lengths = best.lengths.map(at => search.strips.candidates[at].class.ordered)
   var columns = List<DiameterClass>()
@@ -55,14 +56,34 @@ pub fn plan(order: Order, machine: Machine, logs: [PastLog], effort: Int = defau
 
   grid = Grid.of(order, machine, lengths, columns)
     else panic("the search keeps to the harvester's limits")
-  Plan { grid, is_exhaustive }
+  Plan { grid, is_exhaustive: has_all and search.is_exhaustive }
 }
 
-fn Search.layout(self, chosen: [Size]) -> Layout {
+// Returns the best layout for these lengths, or a lesser one if even that wouldn't beat `rival`.
+fn Search.layout(edit self, chosen: [Size], rival: Layout) -> Layout {
+  var wanted = List<Size>()
+  for i, at in chosen {
+    if @is_preferred(at) { wanted.push(i) }
+  }
+
+  // The classes that earn most are quicker to find, and usually suit the preferred lengths too.
   (score, boundaries) = @strips.best_boundaries(chosen)
+  richest = @layout_of(chosen, score, boundaries)
+  at_best = Layout { preferred: wanted.size, score }
+  if richest.preferred == wanted.size or not at_best.beats(rival) { return richest }
+
+  division = preferences.best_division(@strips, chosen, wanted)
+  if not division.is_exhaustive { @is_exhaustive = false }
+  @layout_of(chosen, division.score, division.boundaries)
+}
+
+fn Search.layout_of(self, chosen: [Size], score: Score, take boundaries: List<Size>) -> Layout {
   lengths = chosen.filter(at => has_enabled_cell(@strips.candidates[at].prices, boundaries))
-  preferred = lengths.count(at => @order.preferred.has(@strips.candidates[at].class.ordered))
-  Layout { lengths, boundaries, preferred, score }
+  Layout { lengths, boundaries, preferred: lengths.count(at => @is_preferred(at)), score }
+}
+
+fn Search.is_preferred(self, at: Size) -> Bool {
+  @order.preferred.has(@strips.candidates[at].class.ordered)
 }
 
 fn has_enabled_cell(prices: [Int?], boundaries: [Size]) -> Bool {
@@ -102,10 +123,10 @@ fn Search.list_selections(
   selections.size <= limit
 }
 
-fn Search.best_of(self, selections: [List<Size>]) -> Layout {
-  var best = Layout {}
+fn Search.best_of(edit self, selections: [List<Size>], take so_far: Layout = Layout {}) -> Layout {
+  var best = so_far
   for chosen in selections {
-    layout = @layout(chosen)
+    layout = @layout(chosen, best)
     if layout.beats(best) { best = layout }
   }
 
@@ -113,13 +134,13 @@ fn Search.best_of(self, selections: [List<Size>]) -> Layout {
 }
 
 // Brings in one length at a time, in place of another if need be, until that no longer helps.
-fn Search.best_by_swapping(self) -> Layout {
+fn Search.best_by_swapping(edit self) -> Layout {
   var best = Layout {}, has_improved = true
   while has_improved {
     has_improved = false
     for at in 0..@strips.candidates.size {
       if best.lengths.has(at) { continue }
-      layout = @best_of(@selections_with(best.lengths, at))
+      layout = @best_of(@selections_with(best.lengths, at), best)
       if layout.beats(best) { (best, has_improved) = (layout, true) }
     }
   }

@@ -1,5 +1,5 @@
 import ./model { World, cuts_of, edges_of }
-import ./order { ButtLimit, Terms }
+import ./order { ButtLimit, Rule, Terms }
 import ./samples { cm, harvester, log, order_of, rule, sawlogs }
 import ./units { millimetre }
 
@@ -17,6 +17,23 @@ test "a preferred length is kept even where another would earn more" {
   order = Order { ..order_of(sawlogs()), preferred: [cm(490)] }
   logs = [log(500, 20), log(440, 20)]
   expect lengths_of(plan(order, one_length(), logs, each(0, default_effort))) == [490]
+}
+
+test "the diameter classes make room for a preferred length that the sample doesn't have" {
+  terms = Terms {
+    lengths: [cm(430), cm(550)],
+    min_trim: cm(10),
+    prices: [rule(55, 14, 20, [430]), rule(70, 20, 40, [430]), rule(80, 30, 40, [550])],
+  }
+
+  order = Order { ..order_of(terms), preferred: [cm(550)] }
+  logs = [log(445, 18), log(445, 25)]
+  effort = each(0, default_effort)
+  machine = Machine { ..one_length(), diameter_classes: 2 }
+  expect lengths_of(plan(order, machine, logs, effort)) == [550]
+
+  found = plan(order, Machine { ..machine, length_classes: 2 }, logs, effort)
+  expect lengths_of(found) == [430, 550] and edges_of(found.grid) == [140, 300, 400]
 }
 
 test "of two lengths whose classes would overlap, the better one is kept" {
@@ -66,6 +83,20 @@ test "among too many lengths to try in every combination, swapping finds the sam
   expect not found.is_exhaustive and lengths_of(found) == [325, 370, 405, 460, 515, 590]
 }
 
+test "with too many ways to share the diameter classes among preferred lengths, it says so" {
+  // Each length is bought at two diameters that no other shares.
+  lengths = List.filled_by(12, i => 300 + 10 * i)
+  var prices = List<Rule>()
+  for i, length in lengths {
+    prices.extend([rule(60, 10 + i, 11 + i, [length]), rule(60, 22 + i, 23 + i, [length])])
+  }
+
+  preferred = lengths.map(length => units.Distance(cm(length)))
+  order = Order { ..order_of(Terms { lengths: preferred, min_trim: cm(10), prices }), preferred }
+  found = plan(order, Machine { ..harvester(), length_classes: 12, diameter_classes: 8 }, [])
+  expect not found.is_exhaustive and lengths_of(found).size == 8
+}
+
 test "each cell is what the model's mill pays, however the lengths were found" (
   world: World,
   is_quick: Bool,
@@ -85,8 +116,18 @@ test "each cell is what the model's mill pays, however the lengths were found" (
   }
 }
 
-test "no grid that the model tries gets more for the sample" (world: World) {
-  found = plan(world.order(), world.machine(), world.logs())
-  expect found.is_exhaustive
-  expect world.value(cuts_of(found.grid), edges_of(found.grid)) >= world.best_value()
+test "no grid that the model tries has more preferred lengths, or as many and more value" (
+  world: World,
+) {
+  // Without preferences, it's value alone that counts.
+  for variant in [world, World { ..world, prefers: [false; 5] }] {
+    found = plan(variant.order(), variant.machine(), variant.logs())
+    expect found.is_exhaustive
+    expect variant.merit(cuts_of(found.grid), edges_of(found.grid)) >= variant.best_merit()
+  }
+}
+
+test "swapping keeps a preferred length if any grid can" (world: World) {
+  grid = plan(world.order(), world.machine(), world.logs(), 0).grid
+  expect (world.merit(cuts_of(grid), edges_of(grid)).0 > 0) == (world.best_merit().0 > 0)
 }

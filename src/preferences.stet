@@ -1,0 +1,99 @@
+// Chooses the diameter classes when those that earn most would leave a preferred length with no
+// enabled cell. It's slower than the search in the diameters module, since at each edge it has to
+// remember the best classes for each set of lengths that's still waiting for a cell.
+import ./diameters { Score, Strips }
+
+// `boundaries` are indexes of the edges between the classes. `is_exhaustive` is false if there were
+// too many ways to share the classes among the wanted lengths to try them all.
+pub data Division { score: Score, boundaries: List<Size>, is_exhaustive: Bool }
+
+// Some classes in a row. The last one runs from edge `start`, and follows the partial with the
+// index `previous` among those that end there.
+data Partial {
+  score: Score = Score {},
+  served: Int = 0,           // This many wanted lengths have an enabled cell so far.
+  waiting: List<Size> = [],  // These have none, but could get one from a thicker class.
+  start: Size = 0,
+  previous: Size = 0,
+}
+
+// Whatever classes follow, this ends up serving more lengths than `other`, or as many with no
+// lower a score.
+fn Partial.outdoes(self, other: Partial) -> Bool {
+  lead = @served - other.served - other.waiting.count(i => not @waiting.has(i))
+  lead > 0 or (lead == 0 and not other.score.beats(@score))
+}
+
+fn Partial.rank(self) -> (Int, i128, i128) { (@served, @score.value, @score.coverage) }
+
+// Without a limit, the number of rivals could double with each wanted length.
+const max_rivals = 16
+
+// Keeps the partials that no other outdoes. Returns false if one of those had to be dropped.
+fn add_rival(edit rivals: List<Partial>, take partial: Partial) -> Bool {
+  if rivals.any(rival => rival.outdoes(partial)) { return true }
+  rivals.retain(rival => not partial.outdoes(rival))
+  rivals.push(partial)
+  if rivals.size <= max_rivals { return true }
+  rivals.sort_by(rival => rival.rank())
+  _ = rivals.remove(0)
+  false
+}
+
+// Returns the classes that give an enabled cell to most of `wanted`, which are positions in
+// `chosen`. Of those it gives the ones with the best score, and then the fewest.
+pub fn best_division(strips: Strips, chosen: [Size], wanted: [Size]) -> Division {
+  last_bought =
+    chosen.map(at => strips.candidates[at].prices.find_last_where(price => price is not none))
+
+  // best[count][end] is for `count` classes that end at edge `end`. They may begin anywhere.
+  var best = List.filled(strips.max_classes + 1, List.filled(strips.edges.size, List<Partial>()))
+  for edit rivals in best[0] { rivals.push(Partial { waiting: copy wanted }) }
+
+  var is_exhaustive = true
+  strips.each_class(chosen, (start, end, prices, added) => {
+    for count in 0..strips.max_classes {
+      for previous in 0..best[count][start].size {
+        before = best[count][start][previous]
+        var partial = Partial {
+          score: before.score.plus(added),
+          served: before.served,
+          start,
+          previous,
+        }
+
+        for i in before.waiting {
+          if prices[i] is not none {
+            partial.served += 1
+          } else if last_bought[i] is some(strip) and strip >= end {
+            partial.waiting.push(i)
+          }
+        }
+
+        if not add_rival(edit best[count + 1][end], partial) { is_exhaustive = false }
+      }
+    }
+  })
+
+  (score, boundaries) = trace_back(best)
+  Division { score, boundaries, is_exhaustive }
+}
+
+fn trace_back(best: [List<List<Partial>>]) -> (Score, List<Size>) {
+  var top = Partial {}, top_count = 0, top_end: Size = 0
+  for count, row in best {
+    for end, rivals in row {
+      for rival in rivals {
+        if rival.rank() > top.rank() { (top, top_count, top_end) = (rival, count, end) }
+      }
+    }
+  }
+
+  var boundaries: List<Size> = [top_end], partial = top
+  for count in reverse 0..top_count {
+    boundaries.insert(0, partial.start)
+    partial = best[count][partial.start][partial.previous]
+  }
+
+  (top.score, boundaries)
+}
