@@ -1,5 +1,5 @@
 // Splits all the sizes that a mill accepts into bands, by what becomes of them in a grid.
-import ./grid { DiameterClass, Grid, length_class }
+import ./grid { DiameterClass, Grid, LengthClass, cell_price, length_class }
 import ./order { cubic_metre, no_upper_limit }
 import ./units { Distance, round_down }
 
@@ -7,6 +7,7 @@ pub table Gap       | reason: Str {
   too_long          | "longer than the harvester cuts"
   too_much_trim     | "the cutting window overshoots the mill's trim"
   no_length_class   | "no length class"
+  too_close         | "its length class would overlap another"
   too_thick         | "thicker than the harvester takes"
   no_diameter_class | "no diameter class"
   mixed_cell        | "shares a cell with sizes that the mill refuses"
@@ -72,7 +73,7 @@ fn band(grid: Grid, ordered: Distance, from: Int, under: Int, mill_price: Int) -
 
 // Returns the diameter class and price of the enabled cell for a size, or fails with the reason.
 fn find_cell(grid: Grid, ordered: Distance, top: Int) -> (DiameterClass, Int) {
-  _ = length_class(grid.order.terms, grid.machine, ordered) catch e {
+  class = length_class(grid.order.terms, grid.machine, ordered) catch e {
     match e {
       :too_long => fail Gap.too_long
       :too_much_trim => fail Gap.too_much_trim
@@ -80,9 +81,22 @@ fn find_cell(grid: Grid, ordered: Distance, top: Int) -> (DiameterClass, Int) {
     }
   }
 
-  row = grid.rows.first_where(each => each.class.ordered == ordered) else fail Gap.no_length_class
+  row = grid.rows.first_where(each => each.class.ordered == ordered)
+  if row is none and obstacle(grid, class) is some(gap) { fail gap }
   if top >= grid.machine.max_diameter { fail Gap.too_thick }
   at = grid.columns.find_where(column => column.from <= top < column.under)
     else fail Gap.no_diameter_class
-  (grid.columns[at], row.cells[at] else fail Gap.mixed_cell)
+  column = grid.columns[at]
+  if row is some(found) { return (column, found.cells[at] else fail Gap.mixed_cell) }
+
+  // A length with a cell to enable can still be passed over, as when its price rounds down to 0.
+  if cell_price(grid.order.terms, grid.machine, class, column) is none { fail Gap.mixed_cell }
+  fail Gap.no_length_class
+}
+
+// Returns why this class can't be added to the grid, or none if there's room for it.
+fn obstacle(grid: Grid, class: LengthClass) -> Gap? {
+  if grid.rows.size == grid.machine.length_classes { return :no_length_class }
+  overlaps = grid.rows.any(row => row.class.cut < class.under and class.cut < row.class.under)
+  if overlaps { :too_close } else { none }
 }

@@ -14,7 +14,7 @@ fn flat(mill_price: Int, cell_price: Int, premiums: List<Text>) -> Fate {
 }
 
 test "each size that the mill accepts has a fate" {
-  machine = Machine { ..harvester(), max_diameter: cm(48) }
+  machine = Machine { ..harvester(), length_classes: 1, max_diameter: cm(48) }
   grid = grid_of(sawlogs(), machine, [490], [15, 20, 35, 46])
   expect fates(grid, 490) == [
     (16, :left_out(:mixed_cell)),
@@ -28,6 +28,40 @@ test "each size that the mill accepts has a fate" {
     (48, :left_out(:too_thick)),
   ]
   expect fates(grid, 430).all(((_, fate)) => fate == :left_out(:no_length_class))
+}
+
+test "while a length class is free, the reason is what really keeps a length out" {
+  grid = grid_of(
+    Terms {
+      ..sawlogs(),
+      prices: [rule(60, 16, 30, [430]), rule(60, 25, 70, [490])],
+      adjustments: [],
+    },
+    harvester(),
+    [430],
+    [16, 30],
+  )
+  expect fates(grid, 490) == [
+    (25, :left_out(:mixed_cell)),
+    (30, :left_out(:no_diameter_class)),
+    (60, :left_out(:too_thick)),
+  ]
+
+  lengths: List<Int> = [426, 427, 430, 433, 434]
+  close = Terms {
+    lengths: lengths.map(length => Distance(cm(length))),
+    min_trim: cm(10),
+    prices: [rule(60, 16, 30, [430]), rule(60, 30, 40, lengths)],
+  }
+
+  crowded = grid_of(close, harvester(), [430], [16, 30])
+  for length in [427, 433] {
+    expect fates(crowded, length) == [(30, :left_out(:too_close))]
+  }
+
+  for length in [426, 434] {
+    expect fates(crowded, length) == [(30, :left_out(:no_diameter_class))]
+  }
 }
 
 test "a length that can't be cut says why" {

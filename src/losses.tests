@@ -24,7 +24,8 @@ test "a flattened premium costs its amount on each log that would have had it" {
 }
 
 test "a log whose length has no class loses only what's cut off" {
-  account = account_of(grid_of(sawlogs(), harvester(), [430], [16, 45, 50]), [log(500, 20)])
+  machine = Machine { ..harvester(), length_classes: 1 }
+  account = account_of(grid_of(sawlogs(), machine, [430], [16, 45, 50]), [log(500, 20)])
   [finding] = account.findings() else panic("only the length is lost")
   expect (finding.from, finding.under, finding.fate)
     == (cm(16), cm(50), :left_out(:no_length_class))
