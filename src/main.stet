@@ -4,6 +4,7 @@ import cli
 import io
 import system
 import unicode
+import ./grid { Grid }
 import ./grid_file
 import ./lines { Mistake }
 import ./machine { Machine }
@@ -30,6 +31,15 @@ data Failure { exit_code: u8, message: Text }
 const bad_input: u8 = 1
 const cannot_start: u8 = 2
 const output_lost: u8 = 3
+
+// `save` is the only way to change a file, and it's never used on an input or after a bad one.
+claim never uses files except [files.read, save]
+
+claim before save(options, _) {
+  load never failed
+    and load_orders never failed
+    and any refuse_to_overwrite_inputs(checked) returned _ { identical(checked, options) }
+}
 
 fn load<T: Owned>(file: cli.File, parse: fn(Str) -> T fails Mistake) -> T {
   text = io.read_text(file.path()) catch e {
@@ -59,6 +69,14 @@ fn load_orders(files: [cli.File], harvester: Machine) -> List<Order> {
 }
 
 fn refuse_to_overwrite_inputs(options: Options) {
+  claim if succeeds {
+    every input in options.price_lists + [options.machine, options.logs] {
+      any io.is_same_file(out, other) returned false {
+        out == options.out.path() and other == input.path()
+      }
+    }
+  }
+
   for input in options.price_lists + [options.machine, options.logs] {
     is_input = io.is_same_file(options.out.path(), input.path()) catch e {
       fail Failure { exit_code: cannot_start, message: "{e.unquoted()}" }
@@ -70,18 +88,47 @@ fn refuse_to_overwrite_inputs(options: Options) {
   }
 }
 
+fn save(options: Options, text: Str) {
+  claim never uses files except [io.save_or_print]
+  claim before io.save_or_print(path, _) { path == options.out.path() }
+  claim if succeeds { io.save_or_print returned _ }
+
+  io.save_or_print(options.out.path(), add => add(text)) catch e {
+    fail Failure { exit_code: output_lost, message: "the grids weren't saved: {e.unquoted()}" }
+  }
+}
+
+spec fn is_for(grid: Grid, order: Order, harvester: Machine) -> Bool {
+  identical(grid.order, order) and grid.machine == harvester
+}
+
 fn run(options: Options) {
+  // What's saved is a grid for each product that was read, on the harvester that was read.
+  claim if succeeds { save returned _ }
+  claim before save(_, text) {
+    any grid_file.write(_) returned written { written == text }
+  }
+
+  claim before grid_file.write(grids) {
+    any load_orders(_, harvester) returned orders {
+      grids.size == orders.size
+        and (every i in 0..grids.size { is_for(grids[i], orders[i], harvester) })
+        and any load<Machine>(_, _) returned loaded { loaded == harvester }
+    }
+  }
+
+  // The report is about the same grids.
+  claim before summary.full_report(plans, _) {
+    any grid_file.write(grids) returned _ { identical(grids, plans.map(plan => plan.grid)) }
+  }
+
   refuse_to_overwrite_inputs(options)
   harvester = load(options.machine, machine.parse)
   orders = load_orders(options.price_lists, harvester)
   sample = load(options.logs, past_logs.parse)
   plans = orders.map(order => search.plan(order, harvester, past_logs.logs_for(sample, order)))
 
-  grids = grid_file.write(plans.map(plan => plan.grid))
-  io.save_or_print(options.out.path(), add => add(grids)) catch e {
-    fail Failure { exit_code: output_lost, message: "the grids weren't saved: {e.unquoted()}" }
-  }
-
+  save(options, grid_file.write(plans.map(plan => plan.grid)))
   io.write_stdout(summary.full_report(plans, sample)) catch e {
     message = "the grids were saved, but the report is incomplete: {e.unquoted()}"
     fail Failure { exit_code: output_lost, message }

@@ -33,6 +33,8 @@ fn Layout.beats(self, other: Layout) -> Bool {
 data Search { order: read Order, strips: Strips, max_lengths: Int, is_exhaustive: Bool = true }
 
 pub fn plan(order: Order, machine: Machine, logs: [PastLog], effort: Int = default_effort) -> Plan {
+  claim identical(result.grid.order, order) and result.grid.machine == machine
+
   var search = Search {
     order,
     strips: Strips.of(order, machine, logs),
