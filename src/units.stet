@@ -53,16 +53,31 @@ pub fn Unit.number_text(self, distance: Distance) -> Text {
   FourPlaces.units(number).text().without_trailing_zeros()
 }
 
+// `text` is `units` with a point before its last `places` digits, less only some zeros at the end
+// of those, and perhaps the point. So it's the same number, and isn't rounded.
+pub spec fn spells(text: [u8], units: Int, places: Int) -> Bool {
+  full = fixed_point_text(units, places)
+  full.size - places - 1 <= text.size <= full.size
+    and text == full[..text.size]
+    and every i in text.size..full.size { full[i] == '0' or full[i] == '.' }
+}
+
 pub fn in_millimetres(distance: Int) -> Text {
+  claim spells(result, distance, 6)
+
   Millimetres.units(distance).text().without_trailing_zeros()
 }
 
 pub fn in_centimetres(distance: Int) -> Text {
+  claim spells(result, distance, 7)
+
   Centimetres.units(distance).text().without_trailing_zeros()
 }
 
 // Writes a price exactly, with at least two decimal places.
 pub fn price_text(price: Int) -> Text {
+  claim spells(result, price, 4)
+
   FourPlaces.units(price).text().trim_suffix("0").trim_suffix("0")
 }
 
