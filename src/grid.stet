@@ -32,6 +32,13 @@ pub type Grid {
   }
   // The mill accepts every log in an enabled cell, and pays at least the cell's price.
   claim every row in @rows { is_safe_row(@order.terms, row, @columns) }
+  // No cell is disabled, or priced a step lower, where that isn't needed to keep it safe.
+  claim every row in @rows {
+    every i in 0..@columns.size {
+      i < row.cells.size
+        and is_best_cell(@order.terms, @machine, row.class, @columns[i], row.cells[i])
+    }
+  }
   // Classes never overlap.
   claim every i in 0..@rows.size {
     every j in 0..i { @rows[j].class.under <= @rows[i].class.cut }
@@ -43,6 +50,11 @@ pub type Grid {
   claim @rows.size <= @machine.length_classes and @columns.size <= @machine.diameter_classes
   claim every row in @rows { can_cut(@machine, row.class) }
   claim every column in @columns { can_measure(@machine, column) }
+  claim every row in @rows {
+    every cell in row.cells {
+      if cell is some(price) { price >= 0 and price % @machine.price_step == 0 }
+    }
+  }
 
 spec fn can_cut(machine: Machine, class: LengthClass) -> Bool {
   class.cut % machine.length_step == 0
@@ -76,6 +88,22 @@ spec fn is_paid_for(terms: Terms, length: Int, top: Int, promised: Int, price: I
 spec fn is_safe_cell(terms: Terms, class: LengthClass, column: DiameterClass, price: Int) -> Bool {
   every length in class.cut..class.under {
     every top in column.from..column.under { is_paid_for(terms, length, top, class.ordered, price) }
+  }
+}
+
+// This says nothing of a class whose cutting length was rounded up to hold the next ordered length.
+// That gets the lower of the two lengths' prices, though all its logs are scaled as the longer.
+spec fn is_best_cell(
+  terms: Terms,
+  machine: Machine,
+  class: LengthClass,
+  column: DiameterClass,
+  cell: Int?,
+) -> Bool {
+  every safe in 0..=Int.max_value() {
+    if scales_as(terms, class.cut, class.ordered) and is_safe_cell(terms, class, column, safe) {
+      cell is some(price) and safe < price + machine.price_step
+    }
   }
 }
 
@@ -124,6 +152,29 @@ pub fn cell_price(
     is_safe_cell(terms, class, column, price)
   }
 
+  claim if has_right_trim(terms, class) { is_best_cell(terms, machine, class, column, result) }
+  claim if result is some(price) { price >= 0 and price % machine.price_step == 0 }
+
+  prove every safe in 0..=Int.max_value() {
+    every ordered in terms.lengths {
+      if has_right_trim(terms, class)
+          and scales_as(terms, class.cut, class.ordered)
+          and is_safe_cell(terms, class, column, safe)
+          and class.ordered <= ordered < class.under - terms.min_trim {
+        every top in column.from..column.under {
+          is_paid_for(terms, max(class.cut, ordered + terms.min_trim), top, class.ordered, safe)
+            and terms.pays_at_least(ordered, top, safe)
+        }
+      }
+    }
+  }
+
+  prove every safe in 0..=Int.max_value() {
+    if has_right_trim(terms, class) and is_safe_cell(terms, class, column, safe) {
+      is_paid_for(terms, class.under - 1, column.under - 1, class.ordered, safe)
+    }
+  }
+
   if column.under > terms.top_limit(class.under - 1) { return none }
   var lowest = try lowest_quote(terms, class.ordered, column)
 
@@ -156,6 +207,12 @@ fn lowest_quote(terms: Terms, ordered: Int, column: DiameterClass) -> Int? {
   require column.from < column.under
   claim if result is some(price) {
     price >= 0 and is_paid_across(terms, ordered, column.from, column.under, price)
+  }
+
+  claim every paid in 0..=Int.max_value() {
+    if every top in column.from..column.under { terms.pays_at_least(ordered, top, paid) } {
+      result is some(price) and paid <= price
+    }
   }
 
   var lowest = Int.max_value(), at: Int = column.from
@@ -215,6 +272,17 @@ fn are_usable(machine: Machine, columns: [DiameterClass]) -> Bool {
 fn priced_row(terms: Terms, machine: Machine, class: LengthClass, columns: [DiameterClass]) -> Row {
   claim result.class == class
   claim if has_right_trim(terms, class) { is_safe_row(terms, result, columns) }
+
+  claim result.cells.size == columns.size
+  claim every cell in result.cells {
+    if cell is some(price) { price >= 0 and price % machine.price_step == 0 }
+  }
+
+  claim if has_right_trim(terms, class) {
+    every i in 0..columns.size {
+      is_best_cell(terms, machine, class, columns[i], result.cells[i])
+    }
+  }
 
   var cells = List<Int?>()
   for column in columns { cells.push(cell_price(terms, machine, class, column)) }

@@ -20,6 +20,9 @@ pub data Rule {
 }
 
 pub fn Rule.covers(self, ordered: Int, top: Int) -> Bool {
+  // The claims about prices rely on this, so it's stated on its own.
+  claim result == (top >= @from and top < @under and any length in @lengths { length == ordered })
+
   @from <= top < @under and @lengths.any(length => length == ordered)
 }
 
