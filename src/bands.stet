@@ -1,6 +1,6 @@
 // Splits all the sizes that a mill accepts into bands, by what becomes of them in a grid.
 import ./grid { DiameterClass, Grid, LengthClass, cell_price, length_class }
-import ./order { cubic_metre, no_upper_limit }
+import ./order { cubic_metre, no_upper_limit, same_until_next_change }
 import ./units { Distance, round_down }
 
 pub table Gap       | reason: Str {
@@ -24,21 +24,84 @@ pub data Flattening { mill_price: Int, cell_price: Int, premiums: List<Text> }
 // Top diameters of one ordered length that have one price at the mill, and one fate.
 pub data Band { from: Int, under: Int, mill_price: Int, cell_price: Int?, fate: Fate }
 
+// An enabled cell of this ordered length takes this top, and has this price.
+spec fn has_cell(grid: Grid, ordered: Int, top: Int, price: Int) -> Bool {
+  any row in grid.rows {
+    row.class.ordered == ordered and any at, column in grid.columns {
+      column.from <= top < column.under
+        and at < row.cells.size
+        and row.cells[at] is some(found)
+        and found == price
+    }
+  }
+}
+
+// The mill accepts this size, but it has no enabled cell, or one that's at least a whole price step
+// below what the mill pays.
+pub spec fn is_lost(grid: Grid, ordered: Int, top: Int) -> Bool {
+  opaque
+
+  terms = grid.order.terms
+  terms.butt_fits(ordered + terms.min_trim, top) and any paid in 0..=Int.max_value() {
+    terms.pays_at_least(ordered, top, paid) and every price: Int {
+      if has_cell(grid, ordered, top, price) { price + grid.machine.price_step <= paid }
+    }
+  }
+}
+
+pub spec fn shows_every_loss(bands: [Band], grid: Grid, ordered: Int) -> Bool {
+  every top in 0..no_upper_limit {
+    if is_lost(grid, ordered, top) {
+      any each in bands { each.from <= top < each.under and each.fate is not :kept }
+    }
+  }
+}
+
 // Returns the bands of an ordered length, from thin to thick.
 pub fn of_length(grid: Grid, ordered: Distance) -> List<Band> {
+  claim shows_every_loss(result, grid, ordered)
+  claim every each in result { each.from < each.under }
+
   terms = grid.order.terms
   limit = terms.top_limit(ordered + terms.min_trim)
   var edges: List<Int> = [grid.machine.max_diameter]
-  for column in grid.columns { edges.extend([column.from, column.under]) }
+  for at, column in grid.columns {
+    invariant every done in grid.columns[..at] { edges.has(done.under) }
+
+    edges.extend([column.from, column.under])
+    prove edges[edges.size - 1] == column.under
+  }
 
   var bands = List<Band>(), from = 0
   while from < limit {
+    invariant every top in 0..min(from, no_upper_limit) {
+      if is_lost(grid, ordered, top) {
+        any each in bands { each.from <= top < each.under and each.fate is not :kept }
+      }
+    }
+
     under = min(
       terms.next_change(from, limit),
       edges.filter(edge => edge > from).min() else no_upper_limit,
     )
+    prove every top in from..under {
+      every paid: Int {
+        terms.pays_at_least(ordered, top, paid) == terms.pays_at_least(ordered, from, paid)
+      }
+    } by {
+      same_until_next_change(terms, ordered, from, top)
+    }
+
+    prove every edge in edges { not (from < edge < under) }
+    prove every column in grid.columns { not (from < column.under < under) }
     if terms.quote(ordered, from) is some(mill_price) {
       bands.push(band(grid, ordered, from, under, mill_price))
+      spec last = bands[bands.size - 1]
+      prove if last.fate is :kept {
+        last.cell_price is some(price) and every top in from..under {
+          has_cell(grid, ordered, top, price) and not is_lost(grid, ordered, top)
+        }
+      }
     }
 
     from = under
@@ -48,6 +111,13 @@ pub fn of_length(grid: Grid, ordered: Distance) -> List<Band> {
 }
 
 fn band(grid: Grid, ordered: Distance, from: Int, under: Int, mill_price: Int) -> Band {
+  claim result.from == from and result.under == under
+  claim if result.fate is :kept {
+    result.cell_price is some(price)
+      and has_cell(grid, ordered, from, price)
+      and mill_price < price + grid.machine.price_step
+  }
+
   (column, cell_price) = find_cell(grid, ordered, from) catch Gap(gap) {
     return Band { from, under, mill_price, cell_price: none, fate: :left_out(gap) }
   }
@@ -73,6 +143,8 @@ fn band(grid: Grid, ordered: Distance, from: Int, under: Int, mill_price: Int) -
 
 // Returns the diameter class and price of the enabled cell for a size, or fails with the reason.
 fn find_cell(grid: Grid, ordered: Distance, top: Int) -> (DiameterClass, Int) {
+  claim if succeeds { has_cell(grid, ordered, top, result.1) }
+
   class = length_class(grid.order.terms, grid.machine, ordered) catch e {
     match e {
       :too_long => fail Gap.too_long

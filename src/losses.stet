@@ -1,6 +1,7 @@
 // Values the past logs at the mill's prices and at the grid's, and says where the difference went.
-import ./bands { Band, Fate }
+import ./bands { Band, Fate, is_lost, shows_every_loss }
 import ./grid { Grid }
+import ./order { no_upper_limit }
 import ./past_logs { PastLog, worth }
 import ./units { Distance }
 
@@ -15,6 +16,8 @@ fn Loss.add(edit self, other: Loss) {
 // Sizes that are left out or flattened.
 pub data Finding { lengths: List<Distance>, from: Int, under: Int, fate: Fate, loss: Loss }
 
+spec fn Finding.shows(self, top: Int) -> Bool { @from <= top < @under and @fate is not :kept }
+
 // What logs fetch if each is cut back to its best length.
 pub data Values { at_mill: i128 = 0, in_grid: i128 = 0 }
 
@@ -28,11 +31,20 @@ pub type Account {
   pub readonly rounded_prices: Loss = Loss {},
   lengths: List<Length>,
 }
+  claim @lengths.size == @grid.order.terms.lengths.size and every i, length in @lengths {
+    length.ordered == @grid.order.terms.lengths[i]
+      and shows_every_loss(length.bands, @grid, length.ordered)
+  }
+  claim every length in @lengths {
+    every band in length.bands { band.from < band.under }
+  }
 
 // `cut` is none if the length has no class. There's a loss for each band.
 data Length { ordered: Distance, cut: Distance?, bands: List<Band>, losses: List<Loss> }
 
 pub fn Account.new(take grid: Grid) -> Account {
+  claim identical(result.grid, old grid)
+
   lengths = grid.order.terms.lengths.map(ordered => {
     found = bands.of_length(grid, ordered)
     cut = grid.rows.first_where(row => row.class.ordered == ordered)?.class.cut
@@ -90,22 +102,78 @@ fn Account.blame(edit self, length_at: Size, band_at: Size, log: PastLog, loss: 
 // Returns every size that's left out or flattened, whether or not the sample has it, with the
 // largest losses first. Lengths that lose the same diameters in the same way share a finding.
 pub fn Account.findings(self) -> List<Finding> {
-  var shared = Map<(Int, Int, Fate), Finding>()
-  for length in @lengths {
-    for finding in length.findings() {
-      key = (finding.from, finding.under, finding.fate)
-      edit all = shared.get_or_insert(key, Finding { ..finding, lengths: [], loss: Loss {} })
-      all.lengths.push(length.ordered)
-      all.loss.add(finding.loss)
+  claim every ordered in @grid.order.terms.lengths {
+    every top in 0..no_upper_limit {
+      if is_lost(@grid, ordered, top) {
+        any finding in result { finding.lengths.has(ordered) and finding.shows(top) }
+      }
     }
+  }
+
+  var shared = Map<(Int, Int, Fate), Finding>()
+  for at, length in @lengths {
+    invariant are_keyed(shared)
+    invariant every done in @lengths[..at] {
+      every top in 0..no_upper_limit {
+        if is_lost(@grid, done.ordered, top) { is_listed(shared, done.ordered, top) }
+      }
+    }
+
+    share(edit shared, length.ordered, length.findings())
   }
 
   shared.values().sorted_by(finding => -finding.loss.value)
 }
 
+spec fn are_keyed(shared: Map<(Int, Int, Fate), Finding>) -> Bool {
+  every key, finding in shared { key == (finding.from, finding.under, finding.fate) }
+}
+
+spec fn is_listed(shared: Map<(Int, Int, Fate), Finding>, ordered: Distance, top: Int) -> Bool {
+  any _, finding in shared { finding.lengths.has(ordered) and finding.shows(top) }
+}
+
+// Adds one length's findings to those of the others.
+fn share(edit shared: Map<(Int, Int, Fate), Finding>, ordered: Distance, findings: [Finding]) {
+  proved require are_keyed(shared)
+  claim are_keyed(shared)
+  claim every length: Distance {
+    every top: Int {
+      if is_listed(old shared, length, top) { is_listed(shared, length, top) }
+    }
+  }
+
+  claim every finding in findings {
+    every top: Int {
+      if finding.shows(top) { is_listed(shared, ordered, top) }
+    }
+  }
+
+  for finding in findings {
+    key = (finding.from, finding.under, finding.fate)
+    edit all = shared.get_or_insert(key, Finding { ..finding, lengths: [], loss: Loss {} })
+    all.lengths.push(ordered)
+    all.loss.add(finding.loss)
+  }
+}
+
 fn Length.findings(self) -> List<Finding> {
+  proved require every band in @bands { band.from < band.under }
+  claim every band in @bands {
+    band.fate is :kept or every top in band.from..band.under {
+      any finding in result { finding.shows(top) }
+    }
+  }
+
   var found = List<Finding>()
   for at, band in @bands {
+    invariant every finding in found { finding.from < finding.under }
+    invariant every done in @bands[..at] {
+      done.fate is :kept or every top in done.from..done.under {
+        any finding in found { finding.shows(top) }
+      }
+    }
+
     if band.fate is :kept { continue }
     if edit found.last() is some(last) and last.under == band.from and last.fate == band.fate {
       last.under = band.under
