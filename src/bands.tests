@@ -97,7 +97,7 @@ test "the bands hold just what the model's mill accepts, and hide no loss" (worl
       cell: Int? = if row is some(cells) and at is some(i) { cells.cells[i] } else { none }
       expect only.mill_price == price and only.cell_price == cell
       expect (only.fate is :left_out(_)) == (cell is none)
-      if cell is some(promised) and only.mill_price - promised >= world.price_step * one {
+      if cell is some(promised) and only.mill_price - promised >= world.price_step.size {
         expect only.fate is :flattened(_)
       }
     }

@@ -8,14 +8,32 @@ import ./price_list
 import ./units { millimetre }
 
 // Some lengths are close enough for their classes to collide.
-const all_lengths = [300, 303, 310, 340, 400]
+pub const all_lengths = [300, 303, 310, 340, 400]
 
 type Few = Int where 1 <= it <= 3
 type Small = Int where 1 <= it <= 6
 type Mark = Int where 0 <= it <= 11
 type LengthSet = Int where 0 <= it < 31
 
-pub data Band { skipped: LengthSet, from: Mark, width: Mark, amount: Small }
+// Prices are counted in ten-thousandths.
+pub table PriceStep | size: Int {
+  one               | 10_000
+  two               | 20_000
+  three             | 30_000
+  cent              | 100
+  odd               | 7
+  finest            | 1
+}
+
+// The mill's unit. Some leave a remainder in every decimal place of a price.
+pub table Load | litres: Int | cubic_metres: Str {
+  even         | 2000        | "2"
+  uneven       | 7000        | "7"
+  tiny         | 3           | "0.003"
+}
+
+// Half of the values of `ends` leave the range of tops open at one end or both.
+pub data Band { skipped: LengthSet, from: Mark, width: Mark, ends: Small, amount: Small }
 pub data Stem { length: Mark, top: Mark }
 
 pub data World {
@@ -24,7 +42,8 @@ pub data World {
   length_step: Small,
   diameter_step: Few,
   window: Small,
-  price_step: Few,
+  price_step: PriceStep,
+  load: Load,
   trim: Mark,
   spare_trim: Mark?,
   butt: Mark?,
@@ -33,7 +52,9 @@ pub data World {
   first_price: Band,
   prices: [Band?; 2],
   premiums: [Band?; 2],
+  premium_by_eye: Band?,
   deduction: Band?,
+  deducts_by_eye: Bool,
   stems: List<Stem>,
 }
 
@@ -41,13 +62,24 @@ fn Band.lengths(self) -> List<Int> {
   [0, 1, 2, 3, 4].filter(i => (@skipped >> i) % 2 == 0).map(i => all_lengths[i])
 }
 
+fn Band.thinnest(self) -> Int? {
+  if @ends is 3 | 4 { none } else { 10 + @from }
+}
+
+fn Band.thickest(self) -> Int? {
+  if @ends is 4 | 5 { none } else { 10 + @from + @width }
+}
+
 fn Band.covers(self, ordered: Int, top: Int) -> Bool {
-  @lengths().has(ordered) and 10 + @from <= top <= 10 + @from + @width
+  @lengths().has(ordered) and (@thinnest() else top) <= top <= (@thickest() else top)
 }
 
 fn Band.line(self, kind: Str, amount: Int) -> Text {
-  lengths = @lengths().map(length => "{length}").join(" ")
-  "{kind} {amount} top from {10 + @from} mm under {11 + @from + @width} mm lengths {lengths} mm\n"
+  var tops = ""
+  if @thinnest() is some(top) { tops += " from {top} mm" }
+  if @thickest() is some(top) { tops += " under {top + 1} mm" }
+  if not tops.is_empty() { tops = " top{tops}" }
+  "{kind} {amount}{tops} lengths {@lengths().map(length => "{length}").join(" ")} mm"
 }
 
 fn present(bands: [Band?]) -> List<Band> { bands.filter_map(band => band) }
@@ -58,35 +90,51 @@ pub fn World.preferred(self) -> List<Int> {
   [0, 1, 2, 3, 4].filter(i => @prefers[i]).map(i => all_lengths[i])
 }
 
-pub fn World.machine(self) -> Machine {
-  Machine {
-    length_classes: @length_classes,
-    diameter_classes: @diameter_classes,
-    length_step: @length_step * millimetre,
-    diameter_step: @diameter_step * millimetre,
-    window: @window * millimetre,
-    max_length: 410 * millimetre,
-    max_diameter: 22 * millimetre,
-    price_step: @price_step * 10_000,
-    taper: 10_000,
-  }
+pub fn World.machine_text(self) -> Text {
+  """
+    length classes {@length_classes}
+    diameter classes {@diameter_classes}
+    length step {@length_step} mm
+    diameter step {@diameter_step} mm
+    cutting window {@window} mm
+    max length 410 mm
+    max diameter 22 mm
+    price step {@price_step.size / 10_000}.{(@price_step.size % 10_000).zero_pad(4)}
+    taper 10 mm per m
+    """
 }
 
-pub fn World.order(self) -> Order {
-  var text = "mill M\nproduct S, G\nprices per load of 2 m3\nlengths 300 303 310 340 400 mm\n"
-  text += if @spare_trim is some(spare) {
-    "trim {@trim} to {@trim + spare} mm\n"
-  } else {
-    "trim {@trim} mm\n"
+// The lines of a product, without its heading.
+pub fn World.product_text(self) -> Text {
+  var lines: List<Text> = [
+    "prices per load of {@load.cubic_metres} m3",
+    "lengths 300 303 310 340 400 mm",
+    if @spare_trim is some(spare) {
+      "trim {@trim} to {@trim + spare} mm"
+    } else {
+      "trim {@trim} mm"
+    },
+  ]
+
+  if @butt is some(butt) { lines.push("max butt {16 + butt} mm") }
+  if @pays_highest { lines.push("overlapping prices highest") }
+  for length in @preferred() { lines.push("prefer {length} mm") }
+  for band in @price_bands() { lines.push(band.line("price", 10 * band.amount)) }
+  for band in present(@premiums) { lines.push(band.line("premium", 3 * band.amount)) }
+  if @premium_by_eye is some(band) { lines.push("{band.line("premium", band.amount)} if clear") }
+  if @deduction is some(band) {
+    lines.push(
+      band.line("deduct", 5 * band.amount) + if @deducts_by_eye { " if stained" } else { "" }
+    )
   }
 
-  if @butt is some(butt) { text += "max butt {16 + butt} mm\n" }
-  if @pays_highest { text += "overlapping prices highest\n" }
-  for length in @preferred() { text += "prefer {length} mm\n" }
-  for band in @price_bands() { text += band.line("price", 10 * band.amount) }
-  for band in present(@premiums) { text += band.line("premium", 3 * band.amount) }
-  if @deduction is some(band) { text += band.line("deduct", 5 * band.amount) }
-  price_list.parse(text, @machine().taper)[0]
+  lines.join("\n") + "\n"
+}
+
+pub fn World.machine(self) -> Machine { machine.parse(@machine_text()) }
+
+pub fn World.order(self) -> Order {
+  price_list.parse("mill M\nproduct S, G\n{@product_text()}", @machine().taper)[0]
 }
 
 pub fn Stem.real_length(self) -> Int {
@@ -111,7 +159,7 @@ pub fn World.price(self, ordered: Int, top: Int) -> Int? {
   }
 
   if @deduction is some(band) and band.covers(ordered, top) { amount -= 5 * band.amount }
-  if amount > 0 { amount * 10_000 / 2 } else { none }
+  if amount > 0 { amount * 10_000 * 1000 / @load.litres } else { none }
 }
 
 pub fn World.butt_fits(self, length: Int, top: Int) -> Bool {
@@ -142,7 +190,7 @@ pub fn World.cell(self, cut: Cut, from: Int, under: Int) -> Int? {
     for top in from..under { lowest = min(lowest, try @price(ordered, top)) }
   }
 
-  lowest - lowest % (@price_step * 10_000)
+  lowest - lowest % @price_step.size
 }
 
 // A stem's value, on the program's scale, when it's sold as `ordered` at this price.
@@ -194,7 +242,7 @@ pub fn World.merit(self, cuts: [Cut], edges: [Int]) -> (Int, i128) {
 // Tries every grid whose diameter boundaries are where some cell's price changes.
 pub fn World.best_merit(self) -> (Int, i128) {
   step = @diameter_step
-  var marks = List<Int>()
+  var marks: List<Int> = [0]
   for mark in step..=22 by step {
     is_last = mark + step > 22
     if is_last
