@@ -11,6 +11,7 @@ pub table Gap       | reason: Str {
   too_thick         | "thicker than the harvester takes"
   no_diameter_class | "no diameter class"
   mixed_cell        | "shares a cell with sizes that the mill refuses"
+  worthless         | "its cell's price would round down to 0"
 }
 
 pub type Fate =
@@ -161,8 +162,8 @@ fn find_cell(grid: Grid, ordered: Distance, top: Int) -> (DiameterClass, Int) {
   column = grid.columns[at]
   if row is some(found) { return (column, found.cells[at] else fail Gap.mixed_cell) }
 
-  // A length with a cell to enable can still be passed over, as when its price rounds down to 0.
-  if cell_price(grid.order.terms, grid.machine, class, column) is none { fail Gap.mixed_cell }
+  price = cell_price(grid.order.terms, grid.machine, class, column) else fail Gap.mixed_cell
+  if price == 0 { fail Gap.worthless }
   fail Gap.no_length_class
 }
 

@@ -64,6 +64,11 @@ test "while a length class is free, the reason is what really keeps a length out
   }
 }
 
+test "a length that would earn nothing in a free class says so" {
+  coarse = Machine { ..harvester(), price_step: 100 * one }
+  expect fates(grid_of(sawlogs(), coarse, [490], [16, 50]), 430)[0].1 == :left_out(:worthless)
+}
+
 test "a length that can't be cut says why" {
   short = grid_of(sawlogs(), Machine { ..harvester(), max_length: cm(450) }, [430], [16, 50])
   expect fates(short, 490)[0].1 == :left_out(:too_long)
