@@ -21,9 +21,10 @@
 - A size whose price comes to nothing after deductions counts as not bought. A cell whose price only rounds down to 0 stays enabled.
 - Diameter classes follow each other with no gaps, and a boundary is only put at a step next to one of the mill's limits, or at the harvester's own.
 - Of the grids that it tries, the search takes the one with most preferred lengths, then most value on the sample, then the widest and best paid cells, then fewest diameter classes. A length with no enabled cell is dropped.
-- A length that's dropped while a length class is free is put down to what keeps it out: another length's class that it would overlap, or else the diameter classes.
+- A length that's dropped while a length class is free is put down to what keeps it out: another length's class that it would overlap, the diameter classes, or a price that rounds down to 0.
 - A past log is valued as one piece, cut back to whichever length pays most, with its top unchanged and the offcut worth nothing. Its volume is its top's area times the ordered length, so values are estimates for comparing losses.
 - A log's loss is put down to the size at which the mill would pay most for it. "The mill's prices" leave out premiums that are judged by eye, and allow for such deductions, as the cells do.
+- The tables of losses give tops to the nearest 0.01 mm, and a range there that ends at a butt limit includes its end. The grids are never rounded.
 - Tops that would fit a butt limit only with less than the steepest taper aren't listed as left out. The limit is listed to judge by eye.
 - A product that the harvester can't make at all is reported, has no rows in the CSV, and isn't an error. Nor is a sample with no rows.
 - Species, grades and products are compared without regard to case. A product can't be listed twice, and a setting can't be given twice for one product.

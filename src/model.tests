@@ -159,11 +159,50 @@ pub fn World.price(self, ordered: Int, top: Int) -> Int? {
   }
 
   if @deduction is some(band) and band.covers(ordered, top) { amount -= 5 * band.amount }
-  if amount > 0 { amount * 10_000 * 1000 / @load.litres } else { none }
+  if amount > 0 { @per_cubic_metre(amount) } else { none }
 }
+
+fn World.per_cubic_metre(self, amount: Int) -> Int { amount * 10_000 * 1000 / @load.litres }
 
 pub fn World.butt_fits(self, length: Int, top: Int) -> Bool {
   100 * top + length <= 100 * (16 + (@butt else return true))
+}
+
+// The lines of the premiums that this size gets, and some other top in its class doesn't.
+pub fn World.lost_premiums(self, ordered: Int, top: Int, from: Int, under: Int) -> List<Text> {
+  present(@premiums)
+    .filter(band => band.covers(ordered, top))
+    .filter(band => not band.covers(ordered, from) or not band.covers(ordered, under - 1))
+    .map(band => band.line("premium", 3 * band.amount))
+}
+
+// The lines of the premiums that this size gets, and that add no more than `price`.
+pub fn World.premiums_up_to(self, ordered: Int, top: Int, price: Int) -> List<Text> {
+  present(@premiums)
+    .filter(band => band.covers(ordered, top) and @per_cubic_metre(3 * band.amount) <= price)
+    .map(band => band.line("premium", 3 * band.amount))
+}
+
+// All that the operator has to be told to look for.
+pub fn World.by_eye(self) -> List<Text> {
+  var items = List<Text>()
+  if @butt is some(butt) {
+    items.push(
+      "Butt at most {16 + butt} mm (the cells stop where a log that tapers 10 mm per m would reach that)"
+    )
+  }
+
+  if @premium_by_eye is some(band) {
+    items.push("{band.line("premium", band.amount)} if clear (no cell counts on it)")
+  }
+
+  if @deduction is some(band) and @deducts_by_eye {
+    items.push(
+      "{band.line("deduct", 5 * band.amount)} if stained (the cells assume that it applies)"
+    )
+  }
+
+  items
 }
 
 pub data Cut { ordered: Int, from: Int, under: Int }
@@ -263,22 +302,22 @@ pub fn World.best_merit(self) -> (Int, i128) {
   best
 }
 
-// What the stems fetch with no grid in the way.
-pub fn World.mill_value(self) -> i128 {
-  var total: i128 = 0
-  for stem in @stems {
-    var best: i128 = 0
-    for ordered in all_lengths {
-      fits = ordered + @trim <= stem.real_length() and @butt_fits(ordered + @trim, stem.real_top())
-      if fits and @price(ordered, stem.real_top()) is some(price) {
-        best = max(best, stem.value(ordered, price))
-      }
+// The most that the mill would pay for a stem, and the longest length at which it would.
+pub fn World.best_sale(self, stem: Stem) -> (i128, Int)? {
+  var sales = List<(i128, Int)>()
+  for ordered in all_lengths {
+    fits = ordered + @trim <= stem.real_length() and @butt_fits(ordered + @trim, stem.real_top())
+    if fits and @price(ordered, stem.real_top()) is some(price) {
+      sales.push((stem.value(ordered, price), ordered))
     }
-
-    total += best
   }
 
-  total
+  sales.max()
+}
+
+// What the stems fetch with no grid in the way.
+pub fn World.mill_value(self) -> i128 {
+  @stems.filter_map(stem => @best_sale(stem)).sum(sale => sale.0)
 }
 
 pub fn cuts_of(grid: Grid) -> List<Cut> {

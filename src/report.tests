@@ -63,6 +63,23 @@ test "a product with no grid still lists what's left out" {
   expect text.contains("4.3, 4.9 m  160 and up     0  0.00  longer than the harvester cuts")
 }
 
+test "no list is cut short, however long it is" {
+  // The cell takes the first 100 prices, and the other 100 have gaps between them.
+  var prices = [rule(1, 0, 1)] + List.filled_by(100, i => rule(2 + i, 1 + i, 2 + i))
+  prices += List.filled_by(100, i => rule(60, 102 + 2 * i, 103 + 2 * i))
+  order = Order {
+    ..order_of(Terms { ..sawlogs(), prices, adjustments: [] }),
+    by_eye: List.filled_by(100, i => "Fault {i}"),
+  }
+
+  machine = Machine { ..harvester(), max_diameter: cm(400) }
+  whole = grid.DiameterClass { from: 0, under: cm(101) }
+  text = report_on(Grid.of(order, machine, order.terms.lengths, [whole]) else panic("it fits"), [])
+  for words in ["no diameter class", "shares a cell with cheaper sizes", "- Fault"] {
+    expect text.count(words) == 100
+  }
+}
+
 test "both kinds of rounding are reported" {
   machine = Machine { ..harvester(), length_step: cm(7), price_step: 7 * one }
   text = report_on(grid_of(sawlogs(), machine, [490], [16, 30]), [log(503, 20), log(504, 20)])

@@ -1,4 +1,7 @@
+import ./grid_file
+import ./model { World }
 import ./order { Terms }
+import ./outputs
 import ./samples { grid_of, harvester, log, rule, sawlogs }
 
 // At 4.9 m, a log of 20 cm is 0.1539 m3, and one of 10 cm is 0.0385 m3. The first grid has no class
@@ -30,4 +33,10 @@ test "a log that two products take is counted once" {
   ]
   text = full_report(grids.map(grid => Plan { grid, is_exhaustive: true }), sample)
   expect text[text.find_bytes("All products") else 0..] == expected
+}
+
+test "the CSV and the printed report say just what the model does" (world: World) {
+  plan = search.plan(world.order(), world.machine(), world.logs())
+  text = full_report([plan], [Batch { species: "S", grade: "", logs: world.logs() }])
+  outputs.check(world, ["M", "S", "G"], grid_file.write([plan.grid]), text)
 }
