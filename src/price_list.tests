@@ -1,3 +1,4 @@
+import ./drawn_lists { PriceList }
 import ./samples { cm }
 
 const minimal = """
@@ -70,28 +71,51 @@ test "the other settings" {
   expect order.terms.overlap == :highest
 }
 
+test "a second line of lengths, or of preferred ones, adds to the first" {
+  order = order_with("lengths 12 ft\nprefer 4.9 m\nprefer 12 ft")
+  expect order.terms.lengths == [3_657_600_000, cm(430), cm(490), cm(550)]
+  expect order.preferred == [cm(490), 3_657_600_000]
+}
+
+test "a range of lengths includes its ends, and nothing beyond them" {
+  prices = order_with(
+    "price 9 lengths 4.3 to 5.5 m\nprice 9 lengths 4300.0001 to 5499.9999 mm"
+  ).terms.prices
+  expect prices[1].lengths == [cm(430), cm(490), cm(550)] and prices[2].lengths == [cm(490)]
+}
+
+test "any price list is read as the orders that it was written from" (list: PriceList) {
+  (text, orders) = list.write()
+  expect parse(text, drawn_lists.taper) == orders
+}
+
 fn mistake_in(text: Str) -> Text {
   _ = parse(text, none) catch e { return "{e.line else 0}: {e.message}" }
   "no mistake"
 }
 
-table Bad   | line: Str                            | message: Str {
-  unknown   | "bonus 5"                            | "7: 'bonus 5' isn't a line that a price list can have"
-  repeated  | "trim 5 cm"                          | "7: this was already set on an earlier line"
-  stray     | "deduct 5 lengths 16 ft"             | "7: 16 ft isn't one of this product's lengths"
-  outside   | "prefer 6 to 7 m"                    | "7: none of this product's lengths is in that range"
-  no_tops   | "price 5 top from 30 cm under 30 cm" | "7: no diameter is in this range"
-  vague     | "price 5 top 20 to 30 cm"            | "7: expected 'from' or 'under', but found '20'"
-  by_looks  | "price 90 if clear"                  | "7: expected the end of the line, but found 'if'"
-  uneven    | "lengths 3 to 4 m by 30 cm"          | "7: those steps miss the last length"
-  too_fine  | "lengths 3 to 4 m by 0 cm"           | "7: lengths have to be at least 1 cm apart"
-  backwards | "lengths 4 to 3 m by 1 m"            | "7: this range runs backwards"
-  nothing   | "lengths 0 m"                        | "7: a length has to be above 0"
-  weight    | "prices per t"                       | "7: say how much wood that is, as in 'prices per t of 1.2 m3'"
-  no_wood   | "prices per t of 0 m3"               | "7: a unit has to be from 0.001 to 1000 m3"
-  no_grade  | "product Pine"                       | "7: expected a species and a grade, as in 'product Spruce, Sawlog'"
-  bare      | "product Pine, Pulp"                 | "7: this product needs a line such as 'lengths 4.3 4.9 m'"
-  dear      | "premium 1000000000"                 | "2: this product's prices and premiums come to over a billion per m3"
+table Bad   | line: Str                             | message: Str {
+  unknown   | "bonus 5"                             | "7: 'bonus 5' isn't a line that a price list can have"
+  repeated  | "trim 5 cm"                           | "7: this was already set on an earlier line"
+  stray     | "deduct 5 lengths 16 ft"              | "7: 16 ft isn't one of this product's lengths"
+  outside   | "prefer 6 to 7 m"                     | "7: none of this product's lengths is in that range"
+  no_tops   | "price 5 top from 30 cm under 30 cm"  | "7: no diameter is in this range"
+  vague     | "price 5 top 20 to 30 cm"             | "7: expected 'from' or 'under', but found '20'"
+  by_looks  | "price 90 if clear"                   | "7: expected the end of the line, but found 'if'"
+  uneven    | "lengths 3 to 4 m by 30 cm"           | "7: those steps miss the last length"
+  too_fine  | "lengths 3 to 4 m by 0 cm"            | "7: lengths have to be at least 1 cm apart"
+  backwards | "lengths 4 to 3 m by 1 m"             | "7: this range runs backwards"
+  less_trim | "trim 9 to 8 cm"                      | "7: this range runs backwards"
+  no_step   | "lengths 3 to 4 m"                    | "7: expected 'by' at the end of the line"
+  no_looks  | "deduct 5 if"                         | "7: expected a condition at the end of the line"
+  two_tops  | "price 5 top from 2 cm top from 3 cm" | "7: expected the end of the line, but found 'top'"
+  average   | "overlapping prices mean"             | "7: expected 'lowest' or 'highest', but found 'mean'"
+  nothing   | "lengths 0 m"                         | "7: a length has to be above 0"
+  weight    | "prices per t"                        | "7: say how much wood that is, as in 'prices per t of 1.2 m3'"
+  no_wood   | "prices per t of 0 m3"                | "7: a unit has to be from 0.001 to 1000 m3"
+  no_grade  | "product Pine"                        | "7: expected a species and a grade, as in 'product Spruce, Sawlog'"
+  bare      | "product Pine, Pulp"                  | "7: this product needs a line such as 'lengths 4.3 4.9 m'"
+  dear      | "premium 1000000000"                  | "2: this product's prices and premiums come to over a billion per m3"
 }
 
 test "a mistake is reported with its line" {
@@ -103,5 +127,23 @@ test "nothing that a price depends on is guessed" {
   expect mistake_in("").contains("no line such as 'product")
   expect mistake_in(minimal.replace("trim 10 cm", "")).contains("'trim 10 cm'")
   expect mistake_in(minimal.replace("prices per m3", "")).contains("'prices per m3'")
+  expect mistake_in(minimal.replace("mill Granvik", "")).contains("'mill Granvik Saw'")
+  expect mistake_in(minimal.replace("price 60 top from 16 cm", "")).contains("'price 60'")
   expect mistake_in(minimal + "max butt 60 cm").contains("a butt limit needs 'taper")
+}
+
+test "no setting replaces an earlier one, even from above the product" {
+  line = each(
+    "mill Holm",
+    "prices per ft3",
+    "trim 5 cm",
+    "max butt 1 m",
+    "overlapping prices lowest",
+    "sample grades A",
+  )
+  text = "{line}\n{minimal}max butt 60 cm\noverlapping prices highest\nsample grades B"
+  expect parse(text, 12_000) fails Mistake {
+    message: "this was already set on an earlier line",
+    ..,
+  }
 }
