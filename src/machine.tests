@@ -62,3 +62,8 @@ test "a missing setting is named" {
     message: "a line such as 'cutting window 4 cm' is missing",
   }
 }
+
+test "none of the required settings is guessed" {
+  line = required.lines()[each(0..7)]
+  expect parse(required.replace(line, "")) fails Mistake { line: none, .. }
+}

@@ -1,5 +1,7 @@
 // These tests run the real main on a simulated machine.
 import server/scenarios { CommandResult, check_all_or_nothing, read_file, run_command, write_file }
+import ./model { World }
+import ./outputs
 
 const harvester = """
   length classes 2
@@ -69,6 +71,36 @@ test "a price list in feet and inches becomes a metric grid" with scenarios {
       "- No product takes Larch (1 log).",
     ] {
       expect result.stdout.contains(line)
+    }
+  })
+}
+
+test "each of several mills' products gets the model's grid and report, from its own logs" (
+  drawn: [World; 3],
+) with scenarios {
+  worlds = drawn.map(world => world.with_machine_of(drawn[0]))
+  names: List<List<Text>> = [["Holm", "Fir", "A"], ["Holm", "Fir", "B"], ["Berg", "Pine", "A"]]
+  var sample = "species,grade,length_mm,top_mm\n", products = List<Text>()
+  for at, world in worlds {
+    (species, grade) = (names[at][1], names[at][2])
+    products.push("product {species}, {grade}\n{world.product_text()}")
+    for stem in world.stems {
+      sample += "{species},{grade},{stem.real_length()},{stem.real_top()}\n"
+    }
+  }
+
+  with_tool(() => {
+    write_file("harvester", worlds[0].machine_text())
+    write_file("holm", "mill Holm\n{products[0]}{products[1]}")
+    write_file("berg", "mill Berg\n{products[2]}")
+    write_file("logs", sample)
+    result = run_command("--machine harvester --logs logs --out grids holm berg")
+    expect result.exit_code == 0 and result.stderr == ""
+
+    grids = read_file("grids") else panic("they were saved")
+    for at, world in worlds {
+      saved = outputs.check(world, names[at], grids, result.stdout)
+      expect world.merit(saved.cuts, saved.edges) >= world.best_merit()
     }
   })
 }

@@ -90,6 +90,18 @@ pub fn World.preferred(self) -> List<Int> {
   [0, 1, 2, 3, 4].filter(i => @prefers[i]).map(i => all_lengths[i])
 }
 
+pub fn World.with_machine_of(self, other: World) -> World {
+  World {
+    ..self,
+    length_classes: other.length_classes,
+    diameter_classes: other.diameter_classes,
+    length_step: other.length_step,
+    diameter_step: other.diameter_step,
+    window: other.window,
+    price_step: other.price_step,
+  }
+}
+
 pub fn World.machine_text(self) -> Text {
   """
     length classes {@length_classes}

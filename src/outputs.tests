@@ -3,10 +3,10 @@ import csv
 import ./model { Cut, World, all_lengths }
 
 // A product's grid as the CSV gives it, in millimetres.
-data Saved { cuts: List<Cut> = [], edges: List<Int> = [] }
+pub data Saved { cuts: List<Cut> = [], edges: List<Int> = [] }
 
 // Checks all that's written about the world's product, whose mill, species and grade are `names`.
-pub fn check(world: World, names: [Text], grids: Str, report: Str) {
+pub fn check(world: World, names: [Text], grids: Str, report: Str) -> Saved {
   saved = check_grids(world, csv.rows(grids, ',').filter(line => line[..3] == names))
 
   title = "{names[0]}: {names[1]}, {names[2]}"
@@ -20,6 +20,7 @@ pub fn check(world: World, names: [Text], grids: Str, report: Str) {
   noted =
     part.cut_text("- The mill prefers ").1.map(note => read_lengths(note.cut_text(", which").0))
   expect (noted else []) == dropped
+  saved
 }
 
 // Reads a number such as "1,234.5" as a count of the last of so many decimal places.

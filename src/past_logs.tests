@@ -16,6 +16,12 @@ test "a file with semicolons may have decimal commas" {
     == [PastLog { length: cm(495), top: cm(21) }]
 }
 
+test "every separator gives the same logs" {
+  text =
+    "species,length_cm,top_mm\nGran,495,210\nGran,495,210\n".replace(",", each(",", ";", "\t", "|"))
+  expect parse(text)[0].logs == [PastLog { length: cm(495), top: cm(21) }; 2]
+}
+
 test "a log suits a product of its species, if its grade is blank or one that the product takes" {
   sample = parse("""
     species,grade,length_cm,top_cm

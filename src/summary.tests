@@ -38,5 +38,5 @@ test "a log that two products take is counted once" {
 test "the CSV and the printed report say just what the model does" (world: World) {
   plan = search.plan(world.order(), world.machine(), world.logs())
   text = full_report([plan], [Batch { species: "S", grade: "", logs: world.logs() }])
-  outputs.check(world, ["M", "S", "G"], grid_file.write([plan.grid]), text)
+  _ = outputs.check(world, ["M", "S", "G"], grid_file.write([plan.grid]), text)
 }
