@@ -35,6 +35,13 @@ test "a log that two products take is counted once" {
   expect text[text.find_bytes("All products") else 0..] == expected
 }
 
+test "only the product whose search wasn't exhaustive says so" {
+  grid = grid_of(sawlogs(), harvester(), [490], [16, 30])
+  text = full_report([true, false].map(is_exhaustive => Plan { grid, is_exhaustive }), [])
+  parts = text.split_text("Price per m3").map(part => part.contains("a better one may exist"))
+  expect parts == [false, false, true]
+}
+
 test "the CSV and the printed report say just what the model does" (world: World) {
   plan = search.plan(world.order(), world.machine(), world.logs())
   text = full_report([plan], [Batch { species: "S", grade: "", logs: world.logs() }])
