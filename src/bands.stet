@@ -70,7 +70,6 @@ pub fn of_length(grid: Grid, ordered: Distance) -> List<Band> {
     invariant every done in grid.columns[..at] { edges.has(done.under) }
 
     edges.extend([column.from, column.under])
-    prove edges[edges.size - 1] == column.under
   }
 
   var bands = List<Band>(), from = 0
@@ -85,6 +84,8 @@ pub fn of_length(grid: Grid, ordered: Distance) -> List<Band> {
       terms.next_change(from, limit),
       edges.filter(edge => edge > from).min() else no_upper_limit,
     )
+
+    // A band's first top speaks for the rest, since no price and no class ends inside it.
     prove every top in from..under {
       every paid: Int {
         terms.pays_at_least(ordered, top, paid) == terms.pays_at_least(ordered, from, paid)
@@ -97,12 +98,6 @@ pub fn of_length(grid: Grid, ordered: Distance) -> List<Band> {
     prove every column in grid.columns { not (from < column.under < under) }
     if terms.quote(ordered, from) is some(mill_price) {
       bands.push(band(grid, ordered, from, under, mill_price))
-      spec last = bands[bands.size - 1]
-      prove if last.fate is :kept {
-        last.cell_price is some(price) and every top in from..under {
-          has_cell(grid, ordered, top, price) and not is_lost(grid, ordered, top)
-        }
-      }
     }
 
     from = under

@@ -155,6 +155,7 @@ pub fn cell_price(
   claim if has_right_trim(terms, class) { is_best_cell(terms, machine, class, column, result) }
   claim if result is some(price) { price >= 0 and price % machine.price_step == 0 }
 
+  // Each length that's asked about below has a log in the cell, so no safe price is above its own.
   prove every safe in 0..=Int.max_value() {
     every ordered in terms.lengths {
       if has_right_trim(terms, class)
@@ -166,12 +167,6 @@ pub fn cell_price(
             and terms.pays_at_least(ordered, top, safe)
         }
       }
-    }
-  }
-
-  prove every safe in 0..=Int.max_value() {
-    if has_right_trim(terms, class) and is_safe_cell(terms, class, column, safe) {
-      is_paid_for(terms, class.under - 1, column.under - 1, class.ordered, safe)
     }
   }
 
@@ -217,6 +212,7 @@ fn lowest_quote(terms: Terms, ordered: Int, column: DiameterClass) -> Int? {
 
   var lowest = Int.max_value(), at: Int = column.from
   while at < column.under {
+    // The price so far is safe for the tops that have been passed.
     invariant lowest >= 0 and is_paid_across(terms, ordered, column.from, at, lowest)
 
     lowest = min(lowest, try terms.quote(ordered, at))

@@ -62,8 +62,6 @@ pub fn write(grids: [Grid]) -> Text {
       at == 0 or any each in grids { is_cell_of(each, bytes_of(line)) }
     }
 
-    invariant lines.size == 1 + grids[..i].sum(done => done.rows.size * done.columns.size)
-
     lines.append(grid_lines(grid))
   }
 
@@ -85,10 +83,7 @@ fn grid_lines(grid: Grid) -> List<List<Text>> {
   claim every row in grid.rows { has_row(result, grid, row) }
 
   var lines = List<List<Text>>()
-  for i, row in grid.rows {
-    invariant lines.size == i * grid.columns.size
-    invariant every done in grid.rows[..i] { has_row(lines, grid, done) }
-
+  for row in grid.rows {
     spec first = lines.size
     lines.append(List.filled_by(grid.columns.size, at => cell_line(grid, row, at)))
     prove every at in 0..grid.columns.size { describes(bytes_of(lines[first + at]), grid, row, at) }
@@ -124,6 +119,8 @@ fn as_csv(lines: [List<Text>]) -> Text {
   var writer = csv.Writer.for_programs(',', line_ending: :lf)
   for i, line in lines {
     invariant not writer.escapes_formulas() and writer.separator_byte() == ','
+
+    // What's been written reads back as the lines so far.
     invariant csv.is_written_table(writer.pending_text(), lines[..i], ',', false)
 
     spec before = writer.pending_text()

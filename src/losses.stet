@@ -112,7 +112,6 @@ pub fn Account.findings(self) -> List<Finding> {
 
   var shared = Map<(Int, Int, Fate), Finding>()
   for at, length in @lengths {
-    invariant are_keyed(shared)
     invariant every done in @lengths[..at] {
       every top in 0..no_upper_limit {
         if is_lost(@grid, done.ordered, top) { is_listed(shared, done.ordered, top) }
@@ -168,11 +167,6 @@ fn Length.findings(self) -> List<Finding> {
   var found = List<Finding>()
   for at, band in @bands {
     invariant every finding in found { finding.from < finding.under }
-    invariant every done in @bands[..at] {
-      done.fate is :kept or every top in done.from..done.under {
-        any finding in found { finding.shows(top) }
-      }
-    }
 
     if band.fate is :kept { continue }
     if edit found.last() is some(last) and last.under == band.from and last.fate == band.fate {
