@@ -3,7 +3,8 @@
 ## Open questions
 - **Which harvester?** The spec names no make or file format, so the grids are written as CSV and shown in the report for keying in.
 - **What does a mill pay where two of its price lines overlap?** The lowest is assumed, since that can't promise too much. A price list can say otherwise.
-- **What about prices that depend on how a log looks?** A premium of that kind is never in a cell, and a deduction always is, for the same reason.
+- **What about prices that depend on how a log looks?** A premium of that kind is never in a cell, and a deduction always is, for the same reason. If such a deduction takes the whole price, the size counts as not bought, so the report lists the deduction but not the size.
+- **How much is a preferred length worth?** The spec doesn't say, so it comes before any value on the sample, in the choice of diameter classes too. To have it weighed instead, give it a `premium` and no `prefer`.
 - **Should a grid allow for other mills' grids?** Each is chosen on its own, from every past log that suits its product, so it still works when another mill's quota is full. Only the report's last table counts a log once.
 
 ## Rules that must always hold
