@@ -147,3 +147,8 @@ test "no setting replaces an earlier one, even from above the product" {
     ..,
   }
 }
+
+test "a deduction isn't lost in a comment that ends with a lone CR" {
+  expect mistake_in(minimal + "# From May\rdeduct 8")
+    == "7: this line has an unusual line break in it, so type that again with Enter"
+}
