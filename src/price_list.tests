@@ -1,5 +1,5 @@
 import ./drawn_lists { PriceList }
-import ./samples { cm }
+import ./samples { cm, stays_on_its_line, white_space }
 
 const minimal = """
   mill Granvik
@@ -151,4 +151,19 @@ test "no setting replaces an earlier one, even from above the product" {
 test "a deduction isn't lost in a comment that ends with a lone CR" {
   expect mistake_in(minimal + "# From May\rdeduct 8")
     == "7: this line has an unusual line break in it, so type that again with Enter"
+}
+
+test "no line is swallowed by the free text above it, whatever breaks them" {
+  above = each("# From May", "check No rot", "premium 5 if clear", "sample grades A")
+  for gap in white_space() {
+    expect order_with("{above}{gap}\r\ndeduct 8").terms.quote(cm(430), cm(20)) == 52 * one
+    if gap == '\n' { continue }
+
+    text = "{minimal}{above}{gap}deduct 8"
+    if stays_on_its_line(gap) {
+      expect parse(text, none)[0].terms.adjustments.is_empty()
+    } else {
+      expect parse(text, none) fails Mistake { line: 7, .. }
+    }
+  }
 }

@@ -1,4 +1,5 @@
 // A harvester and an order for the tests to start from. Sizes are given in centimetres.
+import unicode
 import ./grid { DiameterClass, Grid }
 import ./machine { Machine }
 import ./order { Order, Rule, Terms }
@@ -54,4 +55,13 @@ pub fn grid_of(terms: Terms, machine: Machine, lengths: List<Int>, edges: List<I
 
   ordered = lengths.map(length => units.Distance(cm(length)))
   Grid.of(order_of(terms), machine, ordered, columns) else panic("the test's classes fit")
+}
+
+// Unicode has none above U+3000.
+pub fn white_space() -> List<Char> {
+  List.filled_by(0x3001, code => Char.of(u32(code))).filter_map(c => c).filter(c => c.is_space())
+}
+
+pub fn stays_on_its_line(gap: Char) -> Bool {
+  gap == '\t' or unicode.category(gap) is :space_separator
 }
