@@ -1,4 +1,5 @@
 // Reads the word-by-word lines that the harvester's file and the price lists are written in.
+import unicode
 import ./units { Distance, Number, Step, Unit }
 
 // Something wrong in an input file. `line` is none if it's about the whole file.
@@ -11,12 +12,22 @@ pub type Line { pub readonly number: Int, pub readonly text: Text, words: List<T
 pub fn split(text: Str) -> List<Line> {
   var lines = List<Line>()
   for index, line in text.trim_prefix("\u{feff}").lines() {
+    // Editors disagree on whether these end a line, and either guess could raise a price.
+    if unicode.trim(line).char_list().any(is_line_break) {
+      message = "this line has an unusual line break in it, so type that again with Enter"
+      fail Mistake { line: index + 1, message }
+    }
+
     words = line.words().map(word => Text(word))
     if words.is_empty() or words[0].starts_with("#") { continue }
     lines.push(Line { number: index + 1, text: words.join(" "), words })
   }
 
   lines
+}
+
+fn is_line_break(c: Char) -> Bool {
+  c is '\r' | '\u{b}' | '\u{c}' | '\u{85}' | '\u{2028}' | '\u{2029}'
 }
 
 pub fn Line.mistake(self, message: Str) -> Mistake { Mistake { line: @number, message } }
