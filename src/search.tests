@@ -1,7 +1,7 @@
 import ./model { World, cuts_of, edges_of }
 import ./order { ButtLimit, Rule, Terms }
 import ./samples { cm, harvester, log, order_of, rule, sawlogs }
-import ./units { millimetre }
+import ./units { millimetre, one }
 
 fn lengths_of(found: Plan) -> List<Int> { found.grid.rows.map(row => row.class.ordered / cm(1)) }
 
@@ -45,6 +45,18 @@ test "of two lengths whose classes would overlap, the better one is kept" {
 
   expect lengths_of(plan(order_of(terms), harvester(), [log(500, 20)])) == [432]
   expect lengths_of(plan(order_of(terms), harvester(), [log(441, 20)])) == [430]
+}
+
+test "where two lengths round to one cut, the row is for the one that the mill would scale" {
+  terms = Terms {
+    lengths: [cm(488), cm(490)],
+    min_trim: cm(10),
+    prices: [rule(50, 16, 50, [488]), rule(70, 16, 50, [490])],
+  }
+
+  order = Order { ..order_of(terms), preferred: [cm(488)] }
+  found = plan(order, Machine { ..harvester(), length_step: cm(5) }, [log(505, 25)])
+  expect lengths_of(found) == [490] and found.grid.rows[0].cells == [70 * one]
 }
 
 test "each length can keep its own limit from the butt" {
