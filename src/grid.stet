@@ -30,6 +30,8 @@ pub type Grid {
   claim every row in @rows {
     row.class.cut - @machine.length_step < row.class.ordered + @order.terms.min_trim
   }
+  // A log that comes out at its cutting length is sold as the row's ordered length.
+  claim every row in @rows { scales_as(@order.terms, row.class.cut, row.class.ordered) }
   // The mill accepts every log in an enabled cell, and pays at least the cell's price.
   claim every row in @rows { is_safe_row(@order.terms, row, @columns) }
   // No cell is disabled, or priced a step lower, where that isn't needed to keep it safe.
@@ -91,8 +93,6 @@ spec fn is_safe_cell(terms: Terms, class: LengthClass, column: DiameterClass, pr
   }
 }
 
-// This says nothing of a class whose cutting length was rounded up to hold the next ordered length.
-// That gets the lower of the two lengths' prices, though all its logs are scaled as the longer.
 spec fn is_best_cell(
   terms: Terms,
   machine: Machine,
@@ -101,7 +101,7 @@ spec fn is_best_cell(
   cell: Int?,
 ) -> Bool {
   every safe in 0..=Int.max_value() {
-    if scales_as(terms, class.cut, class.ordered) and is_safe_cell(terms, class, column, safe) {
+    if is_safe_cell(terms, class, column, safe) {
       cell is some(price) and safe < price + machine.price_step
     }
   }
