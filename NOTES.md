@@ -18,7 +18,7 @@
 
 ## Other rules
 - A mill scales a log as the longest ordered length that it holds with trim. If a cutting window reaches the next ordered length, the cell gets the lower of the prices.
-- A length whose cutting window would overshoot the mill's most trim gets no class.
+- A length whose cutting window would overshoot the mill's most trim gets no class. Nor does one whose cutting length rounds up to hold a longer ordered length, even if it's preferred, since no log would be scaled as it.
 - A size whose price comes to nothing after deductions counts as not bought. A cell whose price only rounds down to 0 stays enabled.
 - Diameter classes follow each other with no gaps, and a boundary is only put at a step next to one of the mill's limits, or at the harvester's own.
 - Of the grids that it tries, the search takes the one with most preferred lengths, then most value on the sample, then the widest and best paid cells, then fewest diameter classes. A length with no enabled cell is dropped.

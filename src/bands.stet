@@ -6,6 +6,7 @@ import ./units { Distance, round_down }
 pub table Gap       | reason: Str {
   too_long          | "longer than the harvester cuts"
   too_much_trim     | "the cutting window overshoots the mill's trim"
+  rounds_to_longer  | "its cut would round up to a longer ordered length"
   no_length_class   | "no length class"
   too_close         | "its length class would overlap another"
   too_thick         | "thicker than the harvester takes"
@@ -145,6 +146,7 @@ fn find_cell(grid: Grid, ordered: Distance, top: Int) -> (DiameterClass, Int) {
     match e {
       :too_long => fail Gap.too_long
       :too_much_trim => fail Gap.too_much_trim
+      :rounds_to_longer => fail Gap.rounds_to_longer
       :not_ordered => panic("only ordered lengths have bands")
     }
   }

@@ -74,6 +74,8 @@ test "a length that can't be cut says why" {
   expect fates(short, 490)[0].1 == :left_out(:too_long)
   tight = grid_of(Terms { ..sawlogs(), max_trim: cm(12) }, harvester(), [], [16, 50])
   expect fates(tight, 490)[0].1 == :left_out(:too_much_trim)
+  coarse = grid_of(sawlogs(), Machine { ..harvester(), length_step: cm(100) }, [490], [16, 50])
+  expect fates(coarse, 430)[0].1 == :left_out(:rounds_to_longer)
 }
 
 test "a premium that vanishes in the rounding counts as flattened" {

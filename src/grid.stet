@@ -116,11 +116,12 @@ spec fn is_safe_row(terms: Terms, row: Row, columns: [DiameterClass]) -> Bool {
 // Every log in the class holds an ordered length, with an amount of trim that the mill allows.
 spec fn has_right_trim(terms: Terms, class: LengthClass) -> Bool {
   terms.lengths.has(class.ordered)
-    and class.ordered + terms.min_trim <= class.cut < class.under <= 2 * units.max_distance
+    and scales_as(terms, class.cut, class.ordered)
+    and class.cut < class.under <= 2 * units.max_distance
     and (if terms.max_trim is some(most) { class.under - 1 <= class.ordered + most } else { true })
 }
 
-pub type Uncuttable = not_ordered | too_long | too_much_trim
+pub type Uncuttable = not_ordered | too_long | too_much_trim | rounds_to_longer
 
 // Adds the trim to an ordered length, and rounds up to the harvester's step.
 pub fn length_class(terms: Terms, machine: Machine, ordered: Distance) -> LengthClass {
@@ -135,6 +136,10 @@ pub fn length_class(terms: Terms, machine: Machine, ordered: Distance) -> Length
   if cut > machine.max_length { fail Uncuttable.too_long }
   under = cut + machine.window
   if terms.max_trim is some(most) and under - 1 > ordered + most { fail Uncuttable.too_much_trim }
+  if terms.lengths.any(other => ordered < other <= cut - terms.min_trim) {
+    fail Uncuttable.rounds_to_longer
+  }
+
   LengthClass { ordered, cut, under }
 }
 
@@ -159,7 +164,6 @@ pub fn cell_price(
   prove every safe in 0..=Int.max_value() {
     every ordered in terms.lengths {
       if has_right_trim(terms, class)
-          and scales_as(terms, class.cut, class.ordered)
           and is_safe_cell(terms, class, column, safe)
           and class.ordered <= ordered < class.under - terms.min_trim {
         every top in column.from..column.under {

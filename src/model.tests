@@ -219,7 +219,14 @@ pub fn World.by_eye(self) -> List<Text> {
 
 pub data Cut { ordered: Int, from: Int, under: Int }
 
+// The cuts whose shortest log the mill would take as the length that they're meant for.
 pub fn World.cuts(self) -> List<Cut> {
+  @cuts_within_limits().filter(cut => {
+    all_lengths.filter(length => length + @trim <= cut.from).max() == cut.ordered
+  })
+}
+
+pub fn World.cuts_within_limits(self) -> List<Cut> {
   var cuts = List<Cut>()
   for ordered in all_lengths {
     var from = ordered + @trim

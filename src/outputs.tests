@@ -113,6 +113,10 @@ fn verdict(world: World, saved: Saved, ordered: Int, top: Int) -> Verdict? {
       return :left_out("longer than the harvester cuts")
     }
 
+    if world.cuts_within_limits().any(each => each.ordered == ordered) {
+      return :left_out("its cut would round up to a longer ordered length")
+    }
+
     return :left_out("the cutting window overshoots the mill's trim")
   }
 
