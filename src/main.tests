@@ -75,6 +75,15 @@ test "a price list in feet and inches becomes a metric grid" with scenarios {
   })
 }
 
+test "a size is reported even if a deduction by eye would take its whole price" with scenarios {
+  with_tool(() => {
+    write_file("northfork", "{northfork}\ndeduct 540 top from 14 in if hollow")
+    report = run_command("{inputs} --out grids").stdout
+    expect report.lines().any(line => line.contains("355.6-508") and line.contains("pay nothing"))
+    expect not report.contains("No product takes the size")
+  })
+}
+
 test "each of several mills' products gets the model's grid and report, from its own logs" (
   drawn: [World; 3],
 ) with scenarios {
