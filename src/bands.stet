@@ -38,14 +38,21 @@ spec fn has_cell(grid: Grid, ordered: Int, top: Int, price: Int) -> Bool {
   }
 }
 
-// The mill accepts this size, but it has no enabled cell, or one that's at least a whole price step
-// below what the mill pays.
+// This size is within the mill's limits, whatever it pays. But it has no enabled cell, or one
+// that's at least a whole price step below what the mill pays.
 pub spec fn is_lost(grid: Grid, ordered: Int, top: Int) -> Bool {
   opaque
 
   terms = grid.order.terms
-  terms.butt_fits(ordered + terms.min_trim, top) and any paid in 0..=Int.max_value() {
-    terms.pays_at_least(ordered, top, paid) and every price: Int {
+  is_left_out = (any rule in terms.prices { rule.covers(ordered, top) })
+    and every price: Int { not has_cell(grid, ordered, top, price) }
+  terms.butt_fits(ordered + terms.min_trim, top)
+    and (is_left_out or is_underpaid(grid, ordered, top))
+}
+
+spec fn is_underpaid(grid: Grid, ordered: Int, top: Int) -> Bool {
+  any paid in 0..=Int.max_value() {
+    grid.order.terms.pays_at_least(ordered, top, paid) and every price: Int {
       if has_cell(grid, ordered, top, price) { price + grid.machine.price_step <= paid }
     }
   }

@@ -94,7 +94,7 @@ test "the bands hold just what the model's mill accepts, and hide no loss" (worl
     for top in 0..40 {
       found = bands.filter(each => each.from <= top * millimetre < each.under)
       price = world.price(ordered / millimetre, top)
-      if price is none or not world.butt_fits(ordered / millimetre + world.trim, top) {
+      if not world.accepts(ordered / millimetre, top) {
         expect found.is_empty()
         continue
       }
@@ -102,7 +102,7 @@ test "the bands hold just what the model's mill accepts, and hide no loss" (worl
       [only] = found else panic("an accepted size is in one band")
       at = grid.columns.find_where(column => column.from <= top * millimetre < column.under)
       cell: Int? = if row is some(cells) and at is some(i) { cells.cells[i] } else { none }
-      expect only.mill_price == price and only.cell_price == cell
+      expect only.mill_price == (price else 0) and only.cell_price == cell
       expect (only.fate is :left_out(_)) == (cell is none)
       if cell is some(promised) and only.mill_price - promised >= world.price_step.size {
         expect only.fate is :flattened(_)

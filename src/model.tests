@@ -162,6 +162,11 @@ pub fn World.logs(self) -> List<PastLog> {
   })
 }
 
+// The size is within the mill's limits, even if deductions leave nothing to pay for it.
+pub fn World.accepts(self, ordered: Int, top: Int) -> Bool {
+  @butt_fits(ordered + @trim, top) and @price_bands().any(band => band.covers(ordered, top))
+}
+
 // What the mill pays for a cubic metre, in ten-thousandths, leaving the butt aside.
 pub fn World.price(self, ordered: Int, top: Int) -> Int? {
   listed = @price_bands().filter(band => band.covers(ordered, top)).map(band => 10 * band.amount)
@@ -325,9 +330,8 @@ pub fn World.best_merit(self) -> (Int, i128) {
 pub fn World.best_sale(self, stem: Stem) -> (i128, Int)? {
   var sales = List<(i128, Int)>()
   for ordered in all_lengths {
-    fits = ordered + @trim <= stem.real_length() and @butt_fits(ordered + @trim, stem.real_top())
-    if fits and @price(ordered, stem.real_top()) is some(price) {
-      sales.push((stem.value(ordered, price), ordered))
+    if ordered + @trim <= stem.real_length() and @accepts(ordered, stem.real_top()) {
+      sales.push((stem.value(ordered, @price(ordered, stem.real_top()) else 0), ordered))
     }
   }
 

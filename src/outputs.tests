@@ -106,8 +106,8 @@ type Verdict = left_out(Text) | flattened(Int, Int, Text) | kept
 
 // Returns none if the mill doesn't take this size.
 fn verdict(world: World, saved: Saved, ordered: Int, top: Int) -> Verdict? {
-  price = try world.price(ordered, top)
-  if not world.butt_fits(ordered + world.trim, top) { return none }
+  if not world.accepts(ordered, top) { return none }
+  price = world.price(ordered, top) else return :left_out("the mill may pay nothing for it")
   cut = world.cuts().first_where(each => each.ordered == ordered) else {
     if ordered + world.trim > 410 - 410 % world.length_step {
       return :left_out("longer than the harvester cuts")
