@@ -3,7 +3,7 @@
 ## Open questions
 - **Which harvester?** The spec names no make or file format, so the grids are written as CSV and shown in the report for keying in.
 - **What does a mill pay where two of its price lines overlap?** The lowest is assumed, since that can't promise too much. A price list can say otherwise.
-- **What about prices that depend on how a log looks?** A premium of that kind is never in a cell, and a deduction always is, for the same reason. If such a deduction takes the whole price, the size counts as not bought, so the report lists the deduction but not the size.
+- **What about prices that depend on how a log looks?** A premium of that kind is never in a cell, and a deduction always is, for the same reason. If such a deduction takes the whole price, the size has no cell. It's listed as left out, but its past logs are valued at 0, so the loss shown is 0. For a rare fault, write `check` instead.
 - **How much is a preferred length worth?** The spec doesn't say, so it comes before any value on the sample, in the choice of diameter classes too. To have it weighed instead, give it a `premium` and no `prefer`.
 - **Should a grid allow for other mills' grids?** Each is chosen on its own, from every past log that suits its product, so it still works when another mill's quota is full. Only the report's last table counts a log once.
 
@@ -19,7 +19,7 @@
 ## Other rules
 - A mill scales a log as the longest ordered length that it holds with trim. If a cutting window reaches the next ordered length, the cell gets the lower of the prices.
 - A length whose cutting window would overshoot the mill's most trim gets no class. Nor does one whose cutting length rounds up to hold a longer ordered length, even if it's preferred, since no log would be scaled as it.
-- A size whose price comes to nothing after deductions counts as not bought. A cell whose price only rounds down to 0 stays enabled.
+- A size whose price comes to nothing after deductions has no enabled cell, and is listed as left out. A cell whose price only rounds down to 0 stays enabled.
 - Diameter classes follow each other with no gaps, and a boundary is only put at a step next to one of the mill's limits, or at the harvester's own.
 - Of the grids that it tries, the search takes the one with most preferred lengths, then most value on the sample, then the widest and best paid cells, then fewest diameter classes. A length with no enabled cell is dropped.
 - A length that's dropped while a length class is free is put down to what keeps it out: another length's class that it would overlap, the diameter classes, or a price that rounds down to 0.

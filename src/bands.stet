@@ -4,6 +4,7 @@ import ./order { cubic_metre, no_upper_limit, same_until_next_change }
 import ./units { Distance, round_down }
 
 pub table Gap       | reason: Str {
+  unpaid            | "the mill may pay nothing for it"
   too_long          | "longer than the harvester cuts"
   too_much_trim     | "the cutting window overshoots the mill's trim"
   rounds_to_longer  | "its cut would round up to a longer ordered length"
@@ -106,6 +107,8 @@ pub fn of_length(grid: Grid, ordered: Distance) -> List<Band> {
     prove every column in grid.columns { not (from < column.under < under) }
     if terms.quote(ordered, from) is some(mill_price) {
       bands.push(band(grid, ordered, from, under, mill_price))
+    } else if terms.prices.any(rule => rule.covers(ordered, from)) {
+      bands.push(Band { from, under, mill_price: 0, cell_price: none, fate: :left_out(:unpaid) })
     }
 
     from = under

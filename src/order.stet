@@ -82,8 +82,8 @@ pub spec fn Terms.butt_fits(self, length: Int, top: Int) -> Bool {
   }
 }
 
-// Returns the price for a cubic metre, or none if the mill doesn't buy this size. A size whose
-// deductions leave nothing to pay counts as not bought.
+// Returns the price for a cubic metre, or none if the mill doesn't buy this size, or deductions
+// leave nothing to pay for it.
 pub fn Terms.quote(self, ordered: Int, top: Int) -> Int? {
   // It's the most that the mill is sure to pay.
   claim every price in 0..=Int.max_value() {
