@@ -1,3 +1,4 @@
+import ./price_list
 import ./samples { cm, order_of, sawlogs }
 import ./units { one }
 
@@ -33,6 +34,21 @@ test "a log suits a product of its species, if its grade is blank or one that th
     """)
   order = Order { ..order_of(sawlogs()), sample_grades: ["A", "B"] }
   expect logs_for(sample, order).map(log => log.top / cm(1)) == [21, 25, 22]
+}
+
+fn product(name: Str) -> Order {
+  text = "mill M\nproduct {name}\nprices per m3\nlengths 4 m\ntrim 0 cm\nprice 60"
+  price_list.parse(text, none)[0]
+}
+
+test "a name with a double space matches itself in a price list" {
+  sample = parse("species,grade,length_cm,top_cm\nFir,No.  2,400,21")
+  expect logs_for(sample, product("Fir, No.  2")).size == 1
+}
+
+test "a grade that only looks blank doesn't hide the logs with no grade" {
+  sample = parse("species,grade,length_cm,top_cm\nFir,\u{a0},400,21\nFir,,400,22")
+  expect logs_for(sample, product("Fir, A")).size == 2
 }
 
 test "5 m by 20 cm is 0.157 m3, which is 15.70 at 100 a cubic metre" {
