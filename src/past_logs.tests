@@ -1,5 +1,5 @@
 import ./price_list
-import ./samples { cm, order_of, sawlogs }
+import ./samples { cm, order_of, sawlogs, stays_on_its_line, white_space }
 import ./units { one }
 
 test "columns are found by name, and give their own units" {
@@ -49,6 +49,25 @@ test "a name with a double space matches itself in a price list" {
 test "a grade that only looks blank doesn't hide the logs with no grade" {
   sample = parse("species,grade,length_cm,top_cm\nFir,\u{a0},400,21\nFir,,400,22")
   expect logs_for(sample, product("Fir, A")).size == 2
+}
+
+test "the kind and number of spaces never decide which product a log suits" {
+  gaps = white_space()
+    .filter(stays_on_its_line)
+    .flat_map(gap => List.filled_by(2, i => "{gap}".repeat(i + 1)))
+  for gap in gaps {
+    sample = parse("""
+      species,grade,length_cm,top_cm
+      Red pine,{gap},400,21
+      Red pine,,400,22
+      {gap}Red{gap}pine{gap},{gap}No.{gap}2{gap},400,23
+      Redpine,No. 2,400,24
+      """)
+    for other in gaps {
+      order = product("Red{other}pine,{other}No.{other}2")
+      expect logs_for(sample, order).map(log => log.top / cm(1)) == [21, 22, 23]
+    }
+  }
 }
 
 test "5 m by 20 cm is 0.157 m3, which is 15.70 at 100 a cubic metre" {
