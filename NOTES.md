@@ -28,7 +28,7 @@
 - The tables of losses give tops to the nearest 0.01 mm, and a range there that ends at a butt limit includes its end. The grids are never rounded.
 - Tops that would fit a butt limit only with less than the steepest taper aren't listed as left out. The limit is listed to judge by eye.
 - A product that the harvester can't make at all is reported, has no rows in the CSV, and isn't an error. Nor is a sample with no rows.
-- Species, grades and products are compared without regard to case. A product can't be listed twice, and a setting can't be given twice for one product.
+- Species, grades and products are compared without regard to case, or to the kind and number of spaces between words. A product can't be listed twice, and a setting can't be given twice for one product.
 - Lines end with LF or CR LF. Any other line break in the middle of a line of a price list or the harvester's file is refused.
 - A sample may be separated by commas, semicolons, tabs or bars. With semicolons it may have decimal commas.
 - The grids are saved before the report is printed.

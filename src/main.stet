@@ -3,12 +3,11 @@
 import cli
 import io
 import system
-import unicode
 import ./grid { Grid }
 import ./grid_file
 import ./lines { Mistake }
 import ./machine { Machine }
-import ./order { Order }
+import ./order { Order, name_key }
 import ./past_logs
 import ./price_list
 import ./search
@@ -56,7 +55,7 @@ fn load_orders(files: [cli.File], harvester: Machine) -> List<Order> {
   var orders = List<Order>(), titles = Set<Text>()
   for file in files {
     for order in load(file, text => price_list.parse(text, harvester.taper)) {
-      if not titles.add(unicode.name_key(order.title())) {
+      if not titles.add(name_key(order.title())) {
         message = "{file.text()}: the product '{order.title()}' is listed twice"
         fail Failure { exit_code: bad_input, message }
       }

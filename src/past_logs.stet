@@ -2,7 +2,7 @@
 import csv
 import unicode
 import ./lines { Mistake }
-import ./order { Order }
+import ./order { Order, name_key }
 import ./units { Distance, Unit, metre, millimetre }
 
 // The limit keeps the value of any number of logs within an i128.
@@ -19,7 +19,7 @@ pub fn Batch.suits(self, order: Order) -> Bool {
     and (@grade.is_empty() or order.sample_grades.any(grade => is_same_name(grade, @grade)))
 }
 
-fn is_same_name(a: Str, b: Str) -> Bool { unicode.name_key(a) == unicode.name_key(b) }
+fn is_same_name(a: Str, b: Str) -> Bool { name_key(a) == name_key(b) }
 
 pub fn logs_for(sample: [Batch], order: Order) -> List<PastLog> {
   var logs = List<PastLog>()
@@ -65,8 +65,8 @@ fn read_rows(text: Str) -> List<Batch> {
 
   var batches = Map<(Text, Text), Batch>()
   while reader.next() {
-    species = reader.row[species_at].trim()
-    grade = if grade_at is some(at) { reader.row[at].trim() } else { "" }
+    species = unicode.trim(reader.row[species_at])
+    grade = if grade_at is some(at) { unicode.trim(reader.row[at]) } else { "" }
     if species.is_empty() {
       fail Mistake { line: reader.line, message: "the species is blank" }
     }
@@ -74,7 +74,7 @@ fn read_rows(text: Str) -> List<Batch> {
     length = lengths.read(reader, separator)
     top = Top.of(tops.read(reader, separator))
       else fail Mistake { line: reader.line, message: "a top can't be over 10 m across" }
-    key = (unicode.name_key(species), unicode.name_key(grade))
+    key = (name_key(species), name_key(grade))
     batches.get_or_insert(key, Batch { species, grade }).logs.push(PastLog { length, top })
   }
 
