@@ -5,6 +5,8 @@
 - **What does a mill pay where two of its price lines overlap?** The lowest is assumed, since that can't promise too much. A price list can say otherwise.
 - **What about prices that depend on how a log looks?** A premium of that kind is never in a cell, and a deduction always is, for the same reason. If such a deduction takes the whole price, the size has no cell. It's listed as left out, but its past logs are valued at 0, so the loss shown is 0. For a rare fault, write `check` instead.
 - **How much is a preferred length worth?** The spec doesn't say, so it comes before any value on the sample, in the choice of diameter classes too. To have it weighed instead, give it a `premium` and no `prefer`.
+- **Should tops near a butt limit count as left out?** With `max butt 55 cm`, a 4.9 m log with a 49 cm top is acceptable if it tapers 12 mm per m. If the steepest taper is 15, it's taken as refused, so it isn't listed and adds no loss. Counting it would need a usual taper, or butts in the sample.
+- **Is the most trim measured from the length that was aimed at?** That's assumed, as the safer reading. So lengths by 1 cm with `trim 5 to 8 cm` and a 4 cm window get no grid, though a mill that rescales each log would take them all.
 - **Should a grid allow for other mills' grids?** Each is chosen on its own, from every past log that suits its product, so it still works when another mill's quota is full. Only the report's last table counts a log once.
 
 ## Rules that must always hold
@@ -18,6 +20,7 @@
 
 ## Other rules
 - A mill scales a log as the longest ordered length that it holds with trim. If a cutting window reaches the next ordered length, the cell gets the lower of the prices.
+- A premium for one length that's lost because the cutting window reaches the next is listed by its sizes and prices, and not by its line.
 - A length whose cutting window would overshoot the mill's most trim gets no class. Nor does one whose cutting length rounds up to hold a longer ordered length, even if it's preferred, since no log would be scaled as it.
 - A size whose price comes to nothing after deductions has no enabled cell, and is listed as left out. A cell whose price only rounds down to 0 stays enabled.
 - Diameter classes follow each other with no gaps, and a boundary is only put at a step next to one of the mill's limits, or at the harvester's own.

@@ -102,7 +102,7 @@ spec fn is_for(grid: Grid, order: Order, harvester: Machine) -> Bool {
 }
 
 fn run(options: Options) {
-  // What's saved is a grid for each product that was read, on the harvester that was read.
+  // `save` gets a grid for each product that was read, on the harvester that was read.
   claim if succeeds { save returned _ }
   claim before save(_, text) {
     any grid_file.write(_) returned written { written == text }
