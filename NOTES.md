@@ -1,13 +1,7 @@
 # Notes
 
 ## Open questions
-- **Which harvester?** The spec names no make or file format, so the grids are written as CSV and shown in the report for keying in.
-- **What does a mill pay where two of its price lines overlap?** The lowest is assumed, since that can't promise too much. A price list can say otherwise.
-- **What about prices that depend on how a log looks?** A premium of that kind is never in a cell, and a deduction always is, for the same reason. If such a deduction takes the whole price, the size has no cell. It's listed as left out, but its past logs are valued at 0, so the loss shown is 0. For a rare fault, write `check` instead.
-- **How much is a preferred length worth?** The spec doesn't say, so it comes before any value on the sample, in the choice of diameter classes too. To have it weighed instead, give it a `premium` and no `prefer`.
-- **Should tops near a butt limit count as left out?** With `max butt 55 cm`, a 4.9 m log with a 49 cm top is acceptable if it tapers 12 mm per m. If the steepest taper is 15, it's taken as refused, so it isn't listed and adds no loss. Counting it would need a usual taper, or butts in the sample.
-- **Is the most trim measured from the length that was aimed at?** That's assumed, as the safer reading. So lengths by 1 cm with `trim 5 to 8 cm` and a 4 cm window get no grid, though a mill that rescales each log would take them all.
-- **Should a grid allow for other mills' grids?** Each is chosen on its own, from every past log that suits its product, so it still works when another mill's quota is full. Only the report's last table counts a log once.
+None.
 
 ## Rules that must always hold
 1. A cell is enabled only if every log in its size range meets the mill's size limits.
@@ -17,8 +11,18 @@
 5. A grid never has more classes, or finer ones, than the harvester accepts.
 6. Nothing is lost silently: every acceptable size left out, every flattened premium and every condition to judge by eye is in the report.
 7. Inputs are never overwritten, bad input never replaces the last grids, and the grids are never half written.
+8. A preference's stated cost is what the sample would gain if the `prefer` lines were deleted and the command run again. It's never more than the product's loss.
 
 ## Other rules
+- The grids are saved as CSV, for no one make of harvester, and are shown in the report for keying in.
+- Where price lines overlap, the lowest counts unless the list says otherwise.
+- A premium that's judged by eye is never in a cell, and such a deduction always is, even if it takes the whole price. That size's past logs are then valued at 0, so the loss shown is 0. For a rare fault, write `check` instead.
+- Tops that meet a butt limit only with less than the steepest taper count as refused, so they aren't listed as left out and add no loss. The limit is listed to judge by eye.
+- The most trim is measured from the length that was aimed at.
+- Each grid is chosen on its own, from every past log that suits its product. Only the report's last table counts a log once.
+- A preferred length comes before any value on the sample, in the choice of diameter classes too. To have it weighed instead, give it a `premium` and no `prefer`.
+- The cost of a product's preferences is what its past logs fetch in the grid that it would get with no `prefer` lines, less what they fetch in its own. The exact difference is rounded as other money is, and is noted if that gives 0.01 or more, after any "The mill prefers" note and before the others.
+- If either of those two searches is cut short, the cost uses the grid that it finds. The report warns only about the search for the grid that's saved.
 - A mill scales a log as the longest ordered length that it holds with trim. If a cutting window reaches the next ordered length, the cell gets the lower of the prices.
 - A premium for one length that's lost because the cutting window reaches the next is listed by its sizes and prices, and not by its line.
 - A length whose cutting window would overshoot the mill's most trim gets no class. Nor does one whose cutting length rounds up to hold a longer ordered length, even if it's preferred, since no log would be scaled as it.
@@ -29,7 +33,6 @@
 - A past log is valued as one piece, cut back to whichever length pays most, with its top unchanged and the offcut worth nothing. Its volume is its top's area times the ordered length, so values are estimates for comparing losses.
 - A log's loss is put down to the size at which the mill would pay most for it. "The mill's prices" leave out premiums that are judged by eye, and allow for such deductions, as the cells do.
 - The tables of losses give tops to the nearest 0.01 mm, and a range there that ends at a butt limit includes its end. The grids are never rounded.
-- Tops that would fit a butt limit only with less than the steepest taper aren't listed as left out. The limit is listed to judge by eye.
 - A product that the harvester can't make at all is reported, has no rows in the CSV, and isn't an error. Nor is a sample with no rows.
 - Species, grades and products are compared without regard to case, or to the kind and number of spaces between words. A product can't be listed twice, and a setting can't be given twice for one product.
 - Lines end with LF or CR LF. Any other line break in the middle of a line of a price list or the harvester's file is refused.
