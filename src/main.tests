@@ -140,6 +140,15 @@ test "an input is never overwritten" with scenarios {
   })
 }
 
+test "a price list isn't lost when the name after --out is forgotten" with scenarios {
+  with_tool(() => {
+    write_file("birk", northfork.replace("Northfork", "Birk"))
+    result = run_command("--machine harvester --logs logs --out northfork birk")
+    expect read_file("northfork") == northfork
+    expect result == refusal(2, "--out would overwrite northfork, which isn't a file of grids")
+  })
+}
+
 test "whatever fails, the grids are the old ones or the new ones" with scenarios {
   with_tool(() => check_all_or_nothing("{inputs} --out grids"))
 }
