@@ -8,6 +8,22 @@ const header: List<Text> = [
   "enabled", "price_per_m3",
 ]
 
+const header_line: Text = header.join(",")
+
+// A file's first line is exactly the header, apart from what a spreadsheet adds.
+pub spec fn has_header(contents: [u8]) -> Bool {
+  is_header_at(contents, 0)
+    or (contents.starts_with([0xef, 0xbb, 0xbf]) and is_header_at(contents, 3))
+}
+
+spec fn is_header_at(contents: [u8], from: Int) -> Bool {
+  end = from + header_line.size
+  0 <= from
+    and end <= contents.size
+    and contents[from..end] == header_line.bytes
+    and (end == contents.size or contents[end] == '\n' or contents[end..].starts_with("\r\n"))
+}
+
 // A line of the file gives this cell's product, sizes and price exactly.
 spec fn describes(line: [List<u8>], grid: Grid, row: Row, at: Int) -> Bool {
   opaque

@@ -2,7 +2,7 @@
 // Only this module uses ports.
 import cli
 import io
-import system
+import system { Disk }
 import ./grid { Grid }
 import ./grid_file
 import ./lines { Mistake }
@@ -38,6 +38,27 @@ claim before save(options, _) {
   load never failed
     and load_orders never failed
     and any refuse_to_overwrite_inputs(checked) returned _ { identical(checked, options) }
+}
+
+// It's used once, and never replaces an ordinary file unless that's empty or has the grids' header.
+claim before save(options, _) {
+  save never called and was_found_replaceable(options.out.path())
+}
+
+spec fn was_found_replaceable(out: Path) -> Bool {
+  any io.stat(path) returned found {
+    path == out
+      and if found is some(stat) and stat.kind is :file and stat.size != 0 {
+        was_found_unfollowed(out) or every contents: List<u8> {
+          if io.holds(out.display(), contents) { grid_file.has_header(contents) }
+        }
+      }
+  }
+}
+
+spec fn was_found_unfollowed(link: Path) -> Bool {
+  Disk.save_target(link) returned :same
+    and any io.stat_no_follow(path) returned found { path == link and found?.kind == :link }
 }
 
 fn load<T: Owned>(file: cli.File, parse: fn(Str) -> T fails Mistake) -> T {

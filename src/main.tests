@@ -1,5 +1,9 @@
 // These tests run the real main on a simulated machine.
-import server/scenarios { CommandResult, check_all_or_nothing, read_file, run_command, write_file }
+import file_details
+import server/scenarios {
+  CommandResult, check_all_or_nothing, main_host, read_file, read_file_bytes, run_command,
+  write_file,
+}
 import ./model { World }
 import ./outputs
 
@@ -47,15 +51,27 @@ const expected_grids = """
 
   """
 
+const header: Text = expected_grids.cut('\n').0
+const old_grids: Text = "{header}\nold\n"
+
 const inputs = "--machine harvester --logs logs northfork"
 
 fn with_tool(scene: fn()) {
-  files = [("harvester", harvester), ("northfork", northfork), ("logs", logs), ("grids", "old")]
+  files = [
+    ("harvester", harvester),
+    ("northfork", northfork),
+    ("logs", logs),
+    ("grids", old_grids[..]),
+  ]
   scenarios.run(main, autostart: false, files: files.map(x => (x.0, x.1.bytes)), scene)
 }
 
 fn refusal(exit_code: u8, message: Str) -> CommandResult {
   CommandResult { exit_code, stderr: "cutting-tables: {message}\n" }
+}
+
+fn not_grids(name: Str) -> CommandResult {
+  refusal(2, "--out would overwrite {name}, which isn't a file of grids")
 }
 
 test "a price list in feet and inches becomes a metric grid" with scenarios {
@@ -127,7 +143,7 @@ test "a mistake in any input is located, and the old grids stay" with scenarios 
     write_file("harvester", "")
     expect run_command("{inputs} --out grids")
       == refusal(1, "harvester: a line such as 'length classes 6' is missing")
-    expect read_file("grids") == "old"
+    expect read_file("grids") == old_grids
   })
 }
 
@@ -137,6 +153,12 @@ test "an input is never overwritten" with scenarios {
     before = read_file(name)
     expect run_command("{inputs} --out ./{name}") == refusal(2, "--out would overwrite {name}")
     expect read_file(name) == before
+
+    for contents in ["", old_grids[..]] {
+      write_file(name, contents)
+      expect run_command("{inputs} --out ./{name}") == refusal(2, "--out would overwrite {name}")
+      expect read_file(name) == contents
+    }
   })
 }
 
@@ -145,7 +167,53 @@ test "a price list isn't lost when the name after --out is forgotten" with scena
     write_file("birk", northfork.replace("Northfork", "Birk"))
     result = run_command("--machine harvester --logs logs --out northfork birk")
     expect read_file("northfork") == northfork
-    expect result == refusal(2, "--out would overwrite northfork, which isn't a file of grids")
+    expect result == not_grids("northfork")
+  })
+}
+
+fn check_saving_over(contents: [u8]) {
+  first_line = contents.replace("\r\n", "\n").utf8_lossy().cut('\n').0
+  with_tool(() => {
+    write_file("grids", contents)
+    result = run_command("{inputs} --out grids")
+    if contents.is_empty() or first_line == header or first_line == "\u{feff}{header}" {
+      expect result.exit_code == 0 and read_file("grids") == expected_grids
+    } else {
+      expect result == not_grids("grids") and read_file_bytes("grids") == contents
+    }
+  })
+}
+
+test "a file is replaced only if it's empty or its first line is the header" with scenarios {
+  before = each("", "\u{feff}", "\u{feff}\u{feff}", " ", "\n")
+  line: Text = each(header, header[..header.size - 1], header.upper_ascii(), "")
+  after = each("", "\n", "\r\n", "\r", "\r\r\n", "\rold", " \n", ",note\n")
+  check_saving_over("{before}{line}{after}")
+}
+
+test "any bytes may follow the header's line, and none may break into it" (
+  is_marked: Bool,
+  kept: u8,
+  rest: List<u8>,
+) with scenarios {
+  line: Text = if is_marked { "\u{feff}{header}\r\n" } else { "{header}\n" }
+  check_saving_over(concat([line.bytes.first_items(kept), rest]))
+}
+
+test "another file is refused before an input's mistake is" with scenarios {
+  with_tool(() => {
+    write_file("notes", "Ring the mill")
+    write_file(each("harvester", "logs", "northfork"), "nonsense")
+    expect run_command("{inputs} --out notes") == not_grids("notes")
+  })
+}
+
+test "a file that can't be read is refused" with scenarios {
+  with_tool(() => {
+    main_host()
+      .run_function(() => file_details.chmod("grids", 0o200) catch _ { panic("it exists") })
+    expect run_command("{inputs} --out grids") == not_grids("grids")
+    expect read_file("grids") == old_grids
   })
 }
 

@@ -25,6 +25,54 @@ code=0
 grep -qF 'would overwrite mill' errors
 grep -qxF 'mill M' mill
 
+save_to() { "$PROGRAM" --machine harvester --logs "${2:-logs}" --out "$1" mill; }
+
+exits_with() {
+  expected=$1 code=0
+  shift
+  "$@" 2> errors || code=$?
+  [ "$code" = "$expected" ]
+}
+
+# A file behind a link is judged by what it holds.
+echo 'Ring the mill' > notes
+ln -s notes to-notes
+ln -s grids to-grids
+exits_with 2 save_to to-notes
+grep -qF "would overwrite to-notes, which isn't a file of grids" errors
+save_to to-grids > report
+
+# A file isn't let off because the report goes there too.
+exits_with 2 save_to notes >> notes
+[ "$(cat notes)" = 'Ring the mill' ]
+
+# Nor because it appears while the command is at work, here waiting for its sample.
+mkfifo pipe
+timeout 60 sh -c 'exec > pipe; cp notes late; cat logs' &
+exits_with 2 save_to late pipe
+cmp notes late
+
+# Streams are written to, even if they're redirected to a file that has other things in it.
+ln -s /dev/stdout to-stdout
+for stream in /dev/stdout /dev/fd/1 to-stdout; do
+  cp notes log
+  save_to "$stream" >> log
+  cat notes grids report | cmp - log
+done
+
+cp notes log
+save_to /dev/stderr 2>> log | cmp - report
+cat notes grids | cmp - log
+save_to /dev/null | cmp - report
+
+timeout 60 cat pipe > piped &
+save_to pipe | cmp - report
+wait
+cmp grids piped
+
+mkdir folder
+exits_with 3 save_to folder
+
 # The example in README.md runs.
 example=$(dirname "$0")/../example
 "$PROGRAM" --machine "$example/harvester.txt" --logs "$example/past-logs.csv" --out grids.csv \
