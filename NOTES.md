@@ -12,6 +12,7 @@ None.
 6. Nothing is lost silently: every acceptable size left out, every flattened premium and every condition to judge by eye is in the report.
 7. Inputs are never overwritten, bad input never replaces the last grids, and the grids are never half written.
 8. A preference's stated cost is what the sample would gain if the `prefer` lines were deleted and the command run again. It's never more than the product's loss.
+9. An ordinary file is never replaced unless it was empty or began with the grids' header.
 
 ## Other rules
 - The grids are saved as CSV, for no one make of harvester, and are shown in the report for keying in.
@@ -37,5 +38,8 @@ None.
 - Species, grades and products are compared without regard to case, or to the kind and number of spaces between words. A product can't be listed twice, and a setting can't be given twice for one product.
 - Lines end with LF or CR LF. Any other line break in the middle of a line of a price list or the harvester's file is refused.
 - A sample may be separated by commas, semicolons, tabs or bars. With semicolons it may have decimal commas.
+- A file at `--out` that isn't grids is refused before any input is read, and looked for again just before the save. An input is refused as an input, whatever it holds.
+- The header may be the whole file, with no line end. A lone CR doesn't end its line, and a file of just a byte order mark isn't empty.
+- A pipe, /dev/null, /dev/stdout and /dev/stderr are written to without that check, even if the stream is redirected to a file. A folder gives exit code 3, and so does a link that a save may not follow, such as another user's in a shared folder.
 - The grids are saved before the report is printed.
 - Numbers are refused outside these ranges: sizes up to 100 m, a past log's top up to 10 m, 1 to 100 classes, a range of lengths in steps of 1 cm or more, units of 0.001 to 1000 m3, and prices up to a billion per m3.

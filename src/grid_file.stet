@@ -9,6 +9,7 @@ const header: List<Text> = [
 ]
 
 const header_line: Text = header.join(",")
+const byte_order_mark = "\u{feff}"
 
 // A file's first line is exactly the header, apart from what a spreadsheet adds.
 pub spec fn has_header(contents: [u8]) -> Bool {
@@ -22,6 +23,17 @@ spec fn is_header_at(contents: [u8], from: Int) -> Bool {
     and end <= contents.size
     and contents[from..end] == header_line.bytes
     and (end == contents.size or contents[end] == '\n' or contents[end..].starts_with("\r\n"))
+}
+
+// This much of a file is enough to tell whether it has the header.
+pub const start_size = byte_order_mark.size + header_line.size + "\r\n".size
+
+pub fn starts_with_header(start: [u8]) -> Bool {
+  claim result == has_header(start)
+
+  unmarked = start.strip_prefix(byte_order_mark) else start
+  rest = unmarked.strip_prefix(header_line) else return false
+  rest.is_empty() or rest.starts_with("\n") or rest.starts_with("\r\n")
 }
 
 // A line of the file gives this cell's product, sizes and price exactly.

@@ -108,6 +108,32 @@ fn refuse_to_overwrite_inputs(options: Options) {
   }
 }
 
+fn refuse_to_overwrite_other_files(out: cli.File) {
+  claim if succeeds { was_found_replaceable(out.path()) }
+
+  // A file that can't be read might hold anything.
+  is_allowed = is_replaceable(out.path()) catch _ { false }
+  if not is_allowed {
+    message = "--out would overwrite {out.text()}, which isn't a file of grids"
+    fail Failure { exit_code: cannot_start, message }
+  }
+}
+
+fn is_replaceable(out: Path) -> Bool {
+  stat = io.stat(out) else return true
+  if stat.kind is not :file or stat.size == 0 or is_unfollowed_link(out) { return true }
+
+  file = io.open(out)
+  start = file.read_exact(0, min(file.size(), grid_file.start_size)) else return false
+  grid_file.starts_with_header(start)
+}
+
+// A save replaces nothing behind a link that it doesn't follow. That's so of /dev/stdout, which
+// after `>> log` leads to an ordinary file, but is still written as a stream.
+fn is_unfollowed_link(path: Path) -> Bool {
+  io.stat_no_follow(path)?.kind == :link and Disk.save_target(path) is :same
+}
+
 fn save(options: Options, text: Str) {
   claim never uses files except [io.save_or_print]
   claim before io.save_or_print(path, _) { path == options.out.path() }
@@ -143,11 +169,14 @@ fn run(options: Options) {
   }
 
   refuse_to_overwrite_inputs(options)
+  refuse_to_overwrite_other_files(options.out)
   harvester = load(options.machine, machine.parse)
   orders = load_orders(options.price_lists, harvester)
   sample = load(options.logs, past_logs.parse)
   plans = orders.map(order => search.plan(order, harvester, past_logs.logs_for(sample, order)))
 
+  // The search can take a minute, so a file may have been put there since.
+  refuse_to_overwrite_other_files(options.out)
   save(options, grid_file.write(plans.map(plan => plan.grid)))
   io.write_stdout(summary.full_report(plans, sample)) catch e {
     message = "the grids were saved, but the report is incomplete: {e.unquoted()}"
