@@ -29,6 +29,8 @@ pub type Account {
   pub readonly totals: Values = Values {},
   pub readonly rounded_cuts: Loss = Loss {},
   pub readonly rounded_prices: Loss = Loss {},
+  pub readonly preference_cost: i128 = 0,  // The logs fetch this much more `without_preferences`.
+  without_preferences: Grid?,
   lengths: List<Length>,
 }
   claim @lengths.size == @grid.order.terms.lengths.size and every i, length in @lengths {
@@ -42,7 +44,7 @@ pub type Account {
 // `cut` is none if the length has no class. There's a loss for each band.
 data Length { ordered: Distance, cut: Distance?, bands: List<Band>, losses: List<Loss> }
 
-pub fn Account.new(take grid: Grid) -> Account {
+pub fn Account.new(take grid: Grid, take without_preferences: Grid? = none) -> Account {
   claim identical(result.grid, old grid)
 
   lengths = grid.order.terms.lengths.map(ordered => {
@@ -51,7 +53,7 @@ pub fn Account.new(take grid: Grid) -> Account {
     Length { ordered, cut, losses: List.filled(found.size, Loss {}), bands: found }
   })
 
-  Account { grid, lengths }
+  Account { grid, without_preferences, lengths }
 }
 
 fn Length.band_of(self, log: PastLog) -> Size? {
@@ -61,25 +63,38 @@ fn Length.band_of(self, log: PastLog) -> Size? {
 
 fn Length.can_be_cut_from(self, log: PastLog) -> Bool { @cut is some(cut) and cut <= log.length }
 
+// Returns what a log fetches in a grid, if it's cut back to the length that pays most there.
+fn value_in(grid: Grid, log: PastLog) -> i128 {
+  at = grid.columns.find_where(column => column.from <= log.top < column.under) else return 0
+  var most: i128 = 0
+  for row in grid.rows {
+    if row.class.cut <= log.length and row.cells[at] is some(price) {
+      most = max(most, worth(row.class.ordered, price))
+    }
+  }
+
+  log.area() * most
+}
+
 // Counts a past log, and returns its values, or none if the mill wouldn't buy it.
 pub fn Account.add(edit self, log: PastLog) -> Values? {
-  var values = Values {}, best: (Size, Size)? = none
+  var values = Values { in_grid: value_in(@grid, log) }, best: (Size, Size)? = none
   area = log.area()
   for i, length in @lengths {
     if length.ordered + @grid.order.terms.min_trim > log.length { break }
     at = length.band_of(log) else continue
-    band = length.bands[at]
-    at_mill = area * worth(length.ordered, band.mill_price)
+    at_mill = area * worth(length.ordered, length.bands[at].mill_price)
     if at_mill >= values.at_mill { (values.at_mill, best) = (at_mill, (i, at)) }
-    if band.cell_price is some(price) and length.can_be_cut_from(log) {
-      values.in_grid = max(values.in_grid, area * worth(length.ordered, price))
-    }
   }
 
   (length_at, band_at) = try best
   @logs += 1
   @totals.at_mill += values.at_mill
   @totals.in_grid += values.in_grid
+  if @without_preferences is some(other) {
+    @preference_cost += value_in(other, log) - values.in_grid
+  }
+
   if values.in_grid < values.at_mill {
     @blame(length_at, band_at, log, Loss { logs: 1, value: values.at_mill - values.in_grid })
   }

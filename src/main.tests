@@ -123,9 +123,24 @@ test "each of several mills' products gets the model's grid and report, from its
     expect result.exit_code == 0 and result.stderr == ""
 
     grids = read_file("grids") else panic("they were saved")
+
+    // What the preferences cost is found as the crew would, by deleting them and running again.
+    for mill in ["holm", "berg"] {
+      list = read_file(mill) else panic("it was written")
+      write_file(mill, list.lines().filter(line => not line.starts_with("prefer ")).join("\n"))
+    }
+
+    again = run_command("--machine harvester --logs logs --out grids holm berg")
+    expect again.exit_code == 0 and not again.stdout.contains("preferred")
+    freed_grids = read_file("grids") else panic("they were saved")
+
     for at, world in worlds {
       saved = outputs.check(world, names[at], grids, result.stdout)
       expect world.merit(saved.cuts, saved.edges) >= world.best_merit()
+
+      indifferent = World { ..world, prefers: [false; 5] }
+      freed = outputs.check(indifferent, names[at], freed_grids, again.stdout)
+      outputs.check_preference_cost(world, names[at], saved, freed, result.stdout)
     }
   })
 }
@@ -191,6 +206,14 @@ test "a file is replaced only if it's empty or its first line is the header" wit
   check_saving_over("{before}{line}{after}")
 }
 
+test "another CSV is refused, and grids that a spreadsheet has saved aren't" with scenarios {
+  contents: Text = each(
+    "mill,species,grade,m3\nAsh,Spruce,Saw,41\n",
+    "\u{feff}{header}\r\nAsh,Spruce,Saw,430,440,444,200,400,yes,70\r\n",
+  )
+  check_saving_over(contents)
+}
+
 test "any bytes may follow the header's line, and none may break into it" (
   is_marked: Bool,
   kept: u8,
@@ -227,5 +250,98 @@ test "a wrong command line, or nowhere to write" with scenarios {
     expect run_command("{inputs} --out nowhere/grids")
       == refusal(3, "the grids weren't saved: nowhere/grids: no such file or folder")
     expect run_command("--help").stdout.contains("PRICE_LIST")
+  })
+}
+
+const ash = """
+  mill Ash
+  prices per m3
+  product Spruce, Saw
+  lengths 4.3 5.5 m
+  trim 10 cm
+  prefer 5.5 m
+  price 55 top from 14 cm under 20 cm lengths 4.3 m
+  price 70 top from 20 cm under 40 cm lengths 4.3 m
+  price 80 top from 30 cm under 40 cm lengths 5.5 m
+  """
+
+const ash_report = """
+  Ash: Spruce, Saw
+  ================
+  Price per m3, by top diameter in mm. A range stops just short of its second number.
+
+  Ordered  Cut, cm  300-400
+    4.3 m  440-444    70.00
+    5.5 m  560-564    80.00
+
+  Value of 2 past logs: 20.79 at the mill's prices, 0.00 in this grid, 20.79 lost (100.0%).
+
+  Acceptable sizes left out
+    Lengths  Top, mm  Logs   Lost  Why
+    4.3 m    140-300     2  20.79  no diameter class
+
+  Notes
+    - Keeping the mill's preferred lengths costs 17.63 of the 20.79 lost.
+
+  All products
+  ============
+  Product                           Logs  At mill  In grid   Lost   Share
+  Ash: Spruce, Saw                     2    20.79     0.00  20.79  100.0%
+  Each log once, at its best price     2    20.79     0.00  20.79  100.0%
+
+  """
+
+fn report_with(length_classes: Int, diameter_classes: Int, list: Str, more_logs: Str = "") -> Text {
+  limits = """
+    length classes {length_classes}
+    diameter classes {diameter_classes}
+    length step 1 cm
+    diameter step 1 cm
+    cutting window 4 cm
+    max length 6.2 m
+    max diameter 60 cm
+    """
+  write_file("harvester", limits)
+  write_file("ash", list)
+  write_file("logs", "species,length_cm,top_mm\nSpruce,445,180\nSpruce,445,250\n{more_logs}")
+  result = run_command("--machine harvester --logs logs --out grids ash")
+  expect result.exit_code == 0
+  result.stdout
+}
+
+test "the report says what a preference costs, if anything" with scenarios {
+  with_tool(() => {
+    expect report_with(2, 1, ash) == ash_report
+    expect report_with(2, 2, ash).contains("preferred lengths costs 3.17 of the 3.17 lost.\n")
+    expect not report_with(2, 3, ash).contains("Notes")
+  })
+}
+
+const two_products = """
+  mill Ash
+  prices per m3
+  lengths 3.7 4.3 6.7 m
+  trim 10 cm
+  prefer 3.7 6.7 m
+  product Pine, Saw
+  price 65 top from 14 cm under 40 cm
+  product Spruce, Saw
+  price 60 top from 14 cm under 40 cm
+  price 70 top from 20 cm under 40 cm
+  """
+
+const spruce_notes = """
+  Notes
+    - The mill prefers 6.7 m, which this grid leaves out.
+    - Keeping the mill's preferred lengths costs 2.68 of the 2.68 lost.
+    - Where 'price 70 top from 20 cm under 40 cm' overlaps 'price 60 top from 14 cm under 40 cm', the lower price is used.
+  """
+
+test "a cost is noted under its own product, after the preferences that are left out"
+    with scenarios {
+  with_tool(() => {
+    report = report_with(1, 1, two_products, "Pine,385,220\n")
+    expect report.split_text("\n\n").filter(part => part.starts_with("Notes"))
+      == ["Notes\n  - The mill prefers 6.7 m, which this grid leaves out.", spruce_notes]
   })
 }

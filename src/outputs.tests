@@ -9,9 +9,7 @@ pub data Saved { cuts: List<Cut> = [], edges: List<Int> = [] }
 pub fn check(world: World, names: [Text], grids: Str, report: Str) -> Saved {
   saved = check_grids(world, csv.rows(grids, ',').filter(line => line[..3] == names))
 
-  title = "{names[0]}: {names[1]}, {names[2]}"
-  rest = report.cut_text("{title}\n{"=".repeat(title.size)}\n").1 else panic("it has a heading")
-  part = rest.cut_text("\n=").0
+  part = part_about(names, report)
   check_shown_grid(world, saved, part)
   check_losses(world, saved, part)
   expect section(part, "Judge by eye") == world.by_eye().map(item => "- {item}")
@@ -21,6 +19,25 @@ pub fn check(world: World, names: [Text], grids: Str, report: Str) -> Saved {
     part.cut_text("- The mill prefers ").1.map(note => read_lengths(note.cut_text(", which").0))
   expect (noted else []) == dropped
   saved
+}
+
+// Checks the product's note of what its preferences cost. `saved` is its grid, and `freed` is the
+// one that it got when its `prefer` lines were deleted.
+pub fn check_preference_cost(world: World, names: [Text], saved: Saved, freed: Saved, report: Str) {
+  in_grid = world.value(saved.cuts, saved.edges)
+  gain = cents(world.value(freed.cuts, freed.edges) - in_grid)
+  lost = cents(world.mill_value() - in_grid)
+  noted = section(part_about(names, report), "Notes")
+    .filter(note => note.starts_with("- Keeping the mill's preferred lengths costs "))
+    .flat_map(note => [7, 10].map(at => i128(read_number(note.words().list()[at], 2))))
+  expect if gain > 0 { noted == [gain, lost] } else { noted.is_empty() }
+  expect gain <= lost
+}
+
+fn part_about(names: [Text], report: Str) -> Text {
+  title = "{names[0]}: {names[1]}, {names[2]}"
+  rest = report.cut_text("{title}\n{"=".repeat(title.size)}\n").1 else panic("it has a heading")
+  rest.cut_text("\n=").0
 }
 
 // Reads a number such as "1,234.5" as a count of the last of so many decimal places.

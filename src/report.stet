@@ -17,7 +17,7 @@ pub fn product(account: Account, is_exhaustive: Bool) -> Text {
     + section("Premiums and prices flattened", flattened_table(order, findings))
     + section("Lost to rounding", bullets(rounding(account)))
     + section("Judge by eye", bullets(by_eye(order)))
-    + section("Notes", bullets(notes(account.grid, is_exhaustive)))
+    + section("Notes", bullets(notes(account, is_exhaustive)))
 }
 
 pub fn heading(title: Str) -> Text {
@@ -34,8 +34,10 @@ pub fn bullets(items: [Text]) -> Text {
   items.map(item => "- {printf.replace_control_chars(item)}\n").join("")
 }
 
+fn in_cents(value: i128) -> i128 { (value + value_per_cent / 2) / value_per_cent }
+
 pub fn money(value: i128) -> Text {
-  cents = (value + value_per_cent / 2) / value_per_cent
+  cents = in_cents(value)
   "{(cents / 100).text().with_commas()}.{Int(cents % 100).zero_pad(2)}"
 }
 
@@ -175,12 +177,19 @@ fn by_eye(order: Order) -> List<Text> {
   [item] + order.by_eye
 }
 
-fn notes(grid: Grid, is_exhaustive: Bool) -> List<Text> {
+fn notes(account: Account, is_exhaustive: Bool) -> List<Text> {
+  grid = account.grid
   order = grid.order
   var items = List<Text>()
   dropped = order.preferred.filter(length => not grid.rows.any(row => row.class.ordered == length))
   if not dropped.is_empty() {
     items.push("The mill prefers {lengths_text(order, dropped)}, which this grid leaves out.")
+  }
+
+  if in_cents(account.preference_cost) > 0 {
+    cost = money(account.preference_cost)
+    lost = money(account.totals.at_mill - account.totals.in_grid)
+    items.push("Keeping the mill's preferred lengths costs {cost} of the {lost} lost.")
   }
 
   if order.terms.overlap is :lowest {

@@ -91,3 +91,28 @@ test "three lengths in a row are written as a range" {
   order = order_of(Terms { ..sawlogs(), lengths: [cm(310), cm(340), cm(370), cm(400), cm(430)] })
   expect lengths_text(order, [cm(310), cm(370), cm(400), cm(430)]) == "3.1, 3.7 to 4.3 m"
 }
+
+// A log of 10 cm is 0.0337679 m3 at 4.3 m, and 0.0384797 m3 at 4.9 m. `price` is in
+// ten-thousandths.
+fn cost_notes(price: Int, kept: Int, freed: Int) -> List<Text> {
+  terms = Terms { ..sawlogs(), prices: [Rule { ..rule(0, 10, 11), amount: price }] }
+  machine = Machine { ..harvester(), price_step: 1 }
+  var account =
+    Account(grid_of(terms, machine, [kept], [10, 11]), grid_of(terms, machine, [freed], [10, 11]))
+  _ = account.add(log(500, 10))
+  notes(account, true)
+}
+
+test "a preference's exact cost is rounded, and is noted from half a cent" {
+  // Both grids' values round to 0.04.
+  expect cost_notes(10_612, 430, 490)
+    == ["Keeping the mill's preferred lengths costs 0.01 of the 0.01 lost."]
+  expect cost_notes(10_611, 430, 490).is_empty()
+
+  // These round to 0.03 and 0.04.
+  expect cost_notes(one, 430, 490).is_empty()
+}
+
+test "there's no cost if a search that was cut short does worse without the preference" {
+  expect cost_notes(60 * one, 490, 430).is_empty()
+}

@@ -6,8 +6,9 @@ import ./order { Order }
 import ./past_logs { PastLog }
 import ./preferences
 
-// `is_exhaustive` is false if there were too many sets of lengths to try them all.
-pub data Plan { grid: Grid, is_exhaustive: Bool }
+// `is_exhaustive` is false if there were too many sets of lengths to try them all for `grid`.
+// `without_preferences` is the grid that the order would get with no `prefer` lines, if it has any.
+pub data Plan { grid: Grid, is_exhaustive: Bool, without_preferences: Grid? = none }
 
 // About a second's work, in pairs of edges times classes.
 const default_effort = 200_000_000
@@ -30,17 +31,25 @@ fn Layout.beats(self, other: Layout) -> Bool {
   }
 }
 
-data Search { order: read Order, strips: Strips, max_lengths: Int, is_exhaustive: Bool = true }
+data Search { order: read Order, strips: read Strips, max_lengths: Int, is_exhaustive: Bool = true }
 
 pub fn plan(order: Order, machine: Machine, logs: [PastLog], effort: Int = default_effort) -> Plan {
   claim identical(result.grid.order, order) and result.grid.machine == machine
 
-  var search = Search {
-    order,
-    strips: Strips.of(order, machine, logs),
-    max_lengths: machine.length_classes,
+  strips = Strips.of(order, machine, logs)
+  var found = choose_grid(order, machine, strips, effort)
+  if not order.preferred.is_empty() {
+    indifferent = Order { ..order, preferred: [] }
+    found.without_preferences = choose_grid(indifferent, machine, strips, effort).grid
   }
 
+  found
+}
+
+fn choose_grid(order: Order, machine: Machine, strips: Strips, effort: Int) -> Plan {
+  claim identical(result.grid.order, order) and result.grid.machine == machine
+
+  var search = Search { order, strips, max_lengths: machine.length_classes }
   edges = search.strips.edges
   cost = edges.size * edges.size * (machine.length_classes + machine.diameter_classes)
   var selections = List<List<Size>>()

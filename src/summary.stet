@@ -15,7 +15,7 @@ data Tally {
 }
 
 pub fn full_report(plans: [Plan], sample: [Batch]) -> Text {
-  var accounts = plans.map(plan => Account(plan.grid)), tally = Tally {}
+  var accounts = plans.map(plan => Account(plan.grid, plan.without_preferences)), tally = Tally {}
   for batch in sample { tally.add(batch, edit accounts) }
 
   var parts = List<Text>()

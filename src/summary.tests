@@ -47,3 +47,22 @@ test "the CSV and the printed report say just what the model does" (world: World
   text = full_report([plan], [Batch { species: "S", grade: "", logs: world.logs() }])
   _ = outputs.check(world, ["M", "S", "G"], grid_file.write([plan.grid]), text)
 }
+
+test "a preference costs what the logs would gain without it, even if the searches are cut short" (
+  drawn: World,
+  is_quick: Bool,
+) {
+  // The model's logs are so small that only its highest prices make them worth many cents.
+  world = World { ..drawn, load: :tiny }
+  effort = if is_quick { 0 } else { Int.max_value() }
+  plans = [world, World { ..world, prefers: [false; 5] }].map(
+    each => search.plan(each.order(), each.machine(), each.logs(), effort)
+  )
+  saved = plans.map(plan => outputs.Saved {
+    cuts: model.cuts_of(plan.grid),
+    edges: model.edges_of(plan.grid),
+  })
+
+  text = full_report(plans[..1], [Batch { species: "S", grade: "", logs: world.logs() }])
+  outputs.check_preference_cost(world, ["M", "S", "G"], saved[0], saved[1], text)
+}
