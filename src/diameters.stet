@@ -82,6 +82,17 @@ fn area_below(edges: [Distance], class: LengthClass, logs: [PastLog]) -> List<In
   areas
 }
 
+// Returns the score with a class for every strip, which no other classes can beat.
+pub fn Strips.ceiling(self, chosen: [Size]) -> Score {
+  var score = Score {}
+  for strip in 0..@edges.size - 1 {
+    prices = chosen.map(at => @candidates[at].prices[strip])
+    score = score.plus(@class_score(chosen, prices, strip, strip + 1))
+  }
+
+  score
+}
+
 // The best that some number of classes can do if the last one runs from edge `start`.
 data Partial { score: Score, start: Size }
 

@@ -1,3 +1,4 @@
+import ./model { World }
 import ./samples { cm, harvester, log, order_of, sawlogs }
 
 // Returns the boundaries in centimetres, when both lengths have a class.
@@ -24,4 +25,13 @@ test "the sample decides which boundaries are kept" {
 test "a log that's too short for a premium's length doesn't keep its boundary" {
   machine = Machine { ..harvester(), diameter_classes: 2 }
   expect boundaries(machine, [log(500, 20), log(499, 35)]) == [16, 45, 50]
+}
+
+test "no classes beat the ceiling, and enough of them reach it" (world: World) {
+  strips = Strips.of(world.order(), world.machine(), world.logs())
+  roomy = Strips { ..strips, max_classes: strips.edges.size }
+  for chosen in model.subsets(List.filled_by(strips.candidates.size, at => Size(at)), 3) {
+    expect not strips.best_boundaries(chosen).0.beats(strips.ceiling(chosen))
+    expect roomy.best_boundaries(chosen).0 == strips.ceiling(chosen)
+  }
 }

@@ -77,6 +77,10 @@ fn Search.layout(edit self, chosen: [Size], rival: Layout) -> Layout {
     if @is_preferred(at) { wanted.push(i) }
   }
 
+  // Most sets of lengths can be ruled out without choosing their classes.
+  ceiling = Layout { preferred: wanted.size, score: @strips.ceiling(chosen) }
+  if not ceiling.beats(rival) { return Layout {} }
+
   // The classes that earn most are quicker to find, and usually suit the preferred lengths too.
   (score, boundaries) = @strips.best_boundaries(chosen)
   richest = @layout_of(chosen, score, boundaries)

@@ -36,3 +36,11 @@ awk -v logs="${LOGS:-100000}" 'BEGIN {
 grep -qF 'a better one may exist' report
 grep -qF 'Each log once' report
 [ "$(grep -c '^Big,Pine,' grids)" = 144 ]
+
+# Preferences cost what that grid earns above theirs, to within the rounding of the two totals.
+awk '{ print } /^product Pine/ { print "prefer 3 3.1 3.2 3.3 3.4 3.5 m" }' mill > choosy
+"$PROGRAM" --machine harvester --logs logs --out grids choosy > choosy-report
+cat report choosy-report | tr -d ,. | awk '
+  /^Big: Pine Any length +[0-9]/ { in_grid[runs++] = $7 }
+  /Keeping the mill/ { cost = $8 }
+  END { off = in_grid[0] - in_grid[1] - cost; exit !(runs == 2 && cost > 0 && off * off <= 1) }'
