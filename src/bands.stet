@@ -1,6 +1,6 @@
 // Splits all the sizes that a mill accepts into bands, by what becomes of them in a grid.
 import ./grid { DiameterClass, Grid, LengthClass, cell_price, length_class }
-import ./order { cubic_metre, no_upper_limit, same_until_next_change }
+import ./order { Terms, cubic_metre, no_upper_limit, same_until_next_change }
 import ./units { Distance, round_down }
 
 pub table Gap       | reason: Str {
@@ -67,9 +67,31 @@ pub spec fn shows_every_loss(bands: [Band], grid: Grid, ordered: Int) -> Bool {
   }
 }
 
+// Each top that the mill buys is in just one band, which has all that the mill pays for it.
+pub spec fn has_every_price(bands: [Band], terms: Terms, ordered: Int) -> Bool {
+  are_in_order(bands) and has_prices_under(bands, terms, ordered, no_upper_limit)
+}
+
+spec fn are_in_order(bands: [Band]) -> Bool {
+  every i in 0..bands.size {
+    every j in 0..i { bands[j].under <= bands[i].from }
+  }
+}
+
+spec fn has_prices_under(bands: [Band], terms: Terms, ordered: Int, limit: Int) -> Bool {
+  every top in 0..limit {
+    every price in 0..=Int.max_value() {
+      if terms.buys(ordered, top, price) {
+        any each in bands { each.from <= top < each.under and price <= each.mill_price }
+      }
+    }
+  }
+}
+
 // Returns the bands of an ordered length, from thin to thick.
 pub fn of_length(grid: Grid, ordered: Distance) -> List<Band> {
   claim shows_every_loss(result, grid, ordered)
+  claim has_every_price(result, grid.order.terms, ordered)
   claim every each in result { each.from < each.under }
 
   terms = grid.order.terms
@@ -88,6 +110,9 @@ pub fn of_length(grid: Grid, ordered: Distance) -> List<Band> {
         any each in bands { each.from <= top < each.under and each.fate is not :kept }
       }
     }
+
+    invariant are_in_order(bands) and every each in bands { each.under <= from }
+    invariant has_prices_under(bands, terms, ordered, min(from, no_upper_limit))
 
     under = min(
       terms.next_change(from, limit),

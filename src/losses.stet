@@ -1,7 +1,7 @@
 // Values the past logs at the mill's prices and at the grid's, and says where the difference went.
-import ./bands { Band, Fate, is_lost, shows_every_loss }
-import ./grid { Grid }
-import ./order { no_upper_limit }
+import ./bands { Band, Fate, has_every_price, is_lost, shows_every_loss }
+import ./grid { Grid, cell_is_bought }
+import ./order { Terms, no_upper_limit }
 import ./past_logs { PastLog, worth }
 import ./units { Distance }
 
@@ -40,11 +40,18 @@ pub type Account {
   claim every length in @lengths {
     every band in length.bands { band.from < band.under }
   }
+  claim every length in @lengths {
+    has_every_price(length.bands, @grid.order.terms, length.ordered)
+  }
+  claim if @without_preferences is some(other) { identical(other.order.terms, @grid.order.terms) }
+  // The preferences never cost more than the product loses.
+  claim @preference_cost <= @totals.at_mill - @totals.in_grid
 
 // `cut` is none if the length has no class. There's a loss for each band.
 data Length { ordered: Distance, cut: Distance?, bands: List<Band>, losses: List<Loss> }
 
 pub fn Account.new(take grid: Grid, take without_preferences: Grid? = none) -> Account {
+  require if without_preferences is some(other) { other.order.terms == grid.order.terms }
   claim identical(result.grid, old grid)
 
   lengths = grid.order.terms.lengths.map(ordered => {
@@ -63,38 +70,82 @@ fn Length.band_of(self, log: PastLog) -> Size? {
 
 fn Length.can_be_cut_from(self, log: PastLog) -> Bool { @cut is some(cut) and cut <= log.length }
 
+// The mill would pay this much for the log, at one of the lengths that it holds.
+spec fn can_fetch(terms: Terms, log: PastLog, value: Int) -> Bool {
+  opaque
+
+  any ordered in terms.lengths {
+    ordered + terms.min_trim <= log.length and can_fetch_as(terms, ordered, log, value)
+  }
+}
+
+spec fn can_fetch_as(terms: Terms, ordered: Distance, log: PastLog, value: Int) -> Bool {
+  any price in 0..=Int.max_value() {
+    terms.buys(ordered, log.top, price) and value == log.area() * worth(ordered, price)
+  }
+}
+
 // Returns what a log fetches in a grid, if it's cut back to the length that pays most there.
 fn value_in(grid: Grid, log: PastLog) -> i128 {
+  claim result == 0 or can_fetch(grid.order.terms, log, result)
+
   at = grid.columns.find_where(column => column.from <= log.top < column.under) else return 0
+  area = log.area()
   var most: i128 = 0
   for row in grid.rows {
+    invariant most == 0 or can_fetch(grid.order.terms, log, most)
+
+    proof cell_is_bought(grid, row, at, log.top)
     if row.class.cut <= log.length and row.cells[at] is some(price) {
-      most = max(most, worth(row.class.ordered, price))
+      most = max(most, area * worth(row.class.ordered, price))
     }
   }
 
-  log.area() * most
+  most
+}
+
+// Returns the most that the mill pays for a log, and the positions of that length and band.
+fn Account.best_sale(self, log: PastLog) -> (i128, Size, Size)? {
+  claim if result is some(sale) {
+    sale.0 >= 0 and every value: i128 {
+      if can_fetch(@grid.order.terms, log, value) { value <= sale.0 }
+    }
+  }
+
+  var most: i128 = 0, best: (Size, Size)? = none
+  area = log.area()
+  for i, length in @lengths {
+    invariant most >= 0 and (most == 0 or best is not none)
+    invariant every done in @lengths[..i] {
+      every value: i128 {
+        if can_fetch_as(@grid.order.terms, done.ordered, log, value) { value <= most }
+      }
+    }
+
+    if length.ordered + @grid.order.terms.min_trim > log.length { break }
+    at = length.band_of(log) else continue
+    at_mill = area * worth(length.ordered, length.bands[at].mill_price)
+    if at_mill >= most { (most, best) = (at_mill, (i, at)) }
+  }
+
+  (length_at, band_at) = try best
+  (most, length_at, band_at)
 }
 
 // Counts a past log, and returns its values, or none if the mill wouldn't buy it.
 pub fn Account.add(edit self, log: PastLog) -> Values? {
-  var values = Values { in_grid: value_in(@grid, log) }, best: (Size, Size)? = none
-  area = log.area()
-  for i, length in @lengths {
-    if length.ordered + @grid.order.terms.min_trim > log.length { break }
-    at = length.band_of(log) else continue
-    at_mill = area * worth(length.ordered, length.bands[at].mill_price)
-    if at_mill >= values.at_mill { (values.at_mill, best) = (at_mill, (i, at)) }
+  (at_mill, length_at, band_at) = try @best_sale(log)
+  values = Values { at_mill, in_grid: value_in(@grid, log) }
+  if @without_preferences is some(other) {
+    in_other = value_in(other, log)
+    prove in_other == 0 or can_fetch(@grid.order.terms, log, in_other)
+    prove in_other <= at_mill
+    @preference_cost += in_other - values.in_grid
   }
 
-  (length_at, band_at) = try best
   @logs += 1
   @totals.at_mill += values.at_mill
   @totals.in_grid += values.in_grid
-  if @without_preferences is some(other) {
-    @preference_cost += value_in(other, log) - values.in_grid
-  }
-
   if values.in_grid < values.at_mill {
     @blame(length_at, band_at, log, Loss { logs: 1, value: values.at_mill - values.in_grid })
   }

@@ -42,7 +42,7 @@ pub data Terms {
   overlap: Overlap = :lowest,
   adjustments: List<Rule> = [],  // These are premiums, and deductions with negative amounts.
   unit: Volume = cubic_metre,
-}
+} where lengths.is_sorted()
 
 pub data Order {
   mill: Text,
@@ -84,6 +84,11 @@ pub spec fn Terms.butt_fits(self, length: Int, top: Int) -> Bool {
   } else {
     true
   }
+}
+
+// The mill pays at least `price` for a log that's cut to `ordered` with the least trim.
+pub spec fn Terms.buys(self, ordered: Int, top: Int, price: Int) -> Bool {
+  @butt_fits(ordered + @min_trim, top) and @pays_at_least(ordered, top, price)
 }
 
 // Returns the price for a cubic metre, or none if the mill doesn't buy this size, or deductions
