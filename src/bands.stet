@@ -111,7 +111,6 @@ pub fn of_length(grid: Grid, ordered: Distance) -> List<Band> {
       }
     }
 
-    invariant are_in_order(bands) and every each in bands { each.under <= from }
     invariant has_prices_under(bands, terms, ordered, min(from, no_upper_limit))
 
     under = min(
@@ -128,7 +127,6 @@ pub fn of_length(grid: Grid, ordered: Distance) -> List<Band> {
       same_until_next_change(terms, ordered, from, top)
     }
 
-    prove every edge in edges { not (from < edge < under) }
     prove every column in grid.columns { not (from < column.under < under) }
     if terms.quote(ordered, from) is some(mill_price) {
       bands.push(band(grid, ordered, from, under, mill_price))

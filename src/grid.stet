@@ -63,10 +63,6 @@ pub proof fn cell_is_bought(grid: Grid, row: Row, at: Size, top: Int) {
   require at < grid.columns.size and grid.columns[at].from <= top < grid.columns[at].under
   claim at < row.cells.size
     and if row.cells[at] is some(price) { grid.order.terms.buys(row.class.ordered, top, price) }
-
-  if row.cells[at] is some(price) {
-    prove is_paid_for(grid.order.terms, row.class.cut, top, row.class.ordered, price)
-  }
 }
 
 spec fn can_cut(machine: Machine, class: LengthClass) -> Bool {

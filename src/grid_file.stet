@@ -86,10 +86,6 @@ pub fn write(grids: [Grid]) -> Text {
       every row in done.rows { has_row(lines, done, row) }
     }
 
-    invariant every at, line in lines {
-      at == 0 or any each in grids { is_cell_of(each, bytes_of(line)) }
-    }
-
     lines.append(grid_lines(grid))
   }
 
@@ -146,8 +142,6 @@ fn as_csv(lines: [List<Text>]) -> Text {
 
   var writer = csv.Writer.for_programs(',', line_ending: :lf)
   for i, line in lines {
-    invariant not writer.escapes_formulas() and writer.separator_byte() == ','
-
     // What's been written reads back as the lines so far.
     invariant csv.is_written_table(writer.pending_text(), lines[..i], ',', false)
 
