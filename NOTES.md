@@ -1,7 +1,7 @@
 # Notes
 
 ## Open questions
-None.
+- **May a product with preferences sometimes take more than twice as long as it did?** Its cost needs the whole search that it would get with no `prefer` lines, which can be the longer one. That's done even so, since the figure has to be exact. With 301 lengths, 100 premiums and all 12 length classes preferred, 4 diameter classes took 22 s where they had taken 4, while 12 took less time than before. Only products with hundreds of lengths and six diameter classes or fewer were seen to go over.
 
 ## Rules that must always hold
 1. A cell is enabled only if every log in its size range meets the mill's size limits.
