@@ -1,7 +1,7 @@
 # Notes
 
 ## Open questions
-- **May a product with preferences sometimes take more than twice as long as it did?** Its cost needs the whole search that it would get with no `prefer` lines, which can be the longer one. That's done even so, since the figure has to be exact. With 301 lengths, 100 premiums and all 12 length classes preferred, 4 diameter classes took 22 s where they had taken 4, while 12 took less time than before. Only products with hundreds of lengths and six diameter classes or fewer were seen to go over.
+None.
 
 ## Rules that must always hold
 1. A cell is enabled only if every log in its size range meets the mill's size limits.
@@ -11,8 +11,10 @@
 5. A grid never has more classes, or finer ones, than the harvester accepts.
 6. Nothing is lost silently: every acceptable size left out, every flattened premium and every condition to judge by eye is in the report.
 7. Inputs are never overwritten, bad input never replaces the last grids, and the grids are never half written.
-8. A preference's stated cost is what the sample would gain if the `prefer` lines were deleted and the command run again. It's never more than the product's loss.
+8. A preference's stated cost is what the sample would gain if the `prefer` lines were deleted and the command run again. With `--together`, it's what the total would gain if only that grid were chosen again without them. It's never more than the product's loss, or the loss that it's shown beside.
 9. An ordinary file is never replaced unless it was empty or began with the grids' header.
+10. Choosing together never lowers the total, which is the exact "In grid" value of "Each log once", or any product's number of preferred lengths. It always finishes.
+11. A log goes to one product at most, and the exact values in "Where the logs go" add up to the total.
 
 ## Other rules
 - The grids are saved as CSV, for no one make of harvester, and are shown in the report for keying in.
@@ -20,10 +22,17 @@
 - A premium that's judged by eye is never in a cell, and such a deduction always is, even if it takes the whole price. That size's past logs are then valued at 0, so the loss shown is 0. For a rare fault, write `check` instead.
 - Tops that meet a butt limit only with less than the steepest taper count as refused, so they aren't listed as left out and add no loss. The limit is listed to judge by eye.
 - The most trim is measured from the length that was aimed at.
-- Each grid is chosen on its own, from every past log that suits its product. Only the report's last table counts a log once.
+- Without `--together`, each grid is chosen on its own, from every past log that suits its product. With it or without, a product's section values all those logs.
+- `--together` starts from those grids. It finds each product's best grid with the others as they stand, makes the one change that raises the total most, and repeats until none does. A tie goes to the product that's first in the report.
+- There, best means most preferred lengths, then highest total, then as for a grid on its own. A change that leaves the total as it is isn't made, even if it's back to the grid chosen alone.
+- If such a search is cut short, its grid is used unless it has fewer preferred lengths than the present one. A product is warned about if any search for its grid was cut short, even one whose grid wasn't used.
+- A grid is noted as changed only if it ends up different from the one chosen alone. That comes after the notes on preferences and before the others.
+- A log goes to the product whose grid pays most for it, or the first of those. It's cut to the length that pays most there, or the longest of those. A log that fetches nothing goes nowhere.
+- Each figure in "Where the logs go" is rounded from its exact amount, halves up, so the printed rows may not add up to the printed total.
 - A preferred length comes before any value on the sample, in the choice of diameter classes too. To have it weighed instead, give it a `premium` and no `prefer`.
-- The cost of a product's preferences is what its past logs fetch in the grid that it would get with no `prefer` lines, less what they fetch in its own. The exact difference is rounded as other money is, and is noted if that gives 0.01 or more, after any "The mill prefers" note and before the others.
-- If either of those two searches is cut short, the cost uses the grid that it finds. The report warns only about the search for the grid that's saved.
+- Without `--together`, the cost of a product's preferences is what its past logs fetch in the grid that it would get with no `prefer` lines, less what they fetch in its own. With it or without, the exact cost is rounded as other money is, and is noted if that gives 0.01 or more, after any "The mill prefers" note and before the others.
+- If either of those two searches is cut short, the cost uses the grid that it finds. The report never warns about the search without preferences.
+- A preference's cost is exact, even if that makes a product with hundreds of lengths take more than twice as long.
 - A mill scales a log as the longest ordered length that it holds with trim. If a cutting window reaches the next ordered length, the cell gets the lower of the prices.
 - A premium for one length that's lost because the cutting window reaches the next is listed by its sizes and prices, and not by its line.
 - A length whose cutting window would overshoot the mill's most trim gets no class. Nor does one whose cutting length rounds up to hold a longer ordered length, even if it's preferred, since no log would be scaled as it.
