@@ -85,23 +85,27 @@ spec fn can_fetch_as(terms: Terms, ordered: Distance, log: PastLog, value: Int) 
   }
 }
 
-// Returns what a log fetches in a grid, if it's cut back to the length that pays most there.
-fn value_in(grid: Grid, log: PastLog) -> i128 {
-  claim result == 0 or can_fetch(grid.order.terms, log, result)
+// What a grid pays for a log that's cut back to this length.
+pub data Offer { ordered: Distance = 0, value: i128 = 0 }
 
-  at = grid.columns.find_where(column => column.from <= log.top < column.under) else return 0
+// Of the lengths that pay most for the log, this takes the longest.
+pub fn best_offer(grid: Grid, log: PastLog) -> Offer {
+  claim result.value == 0 or can_fetch(grid.order.terms, log, result.value)
+
+  at = grid.columns.find_where(column => column.from <= log.top < column.under) else return Offer {}
   area = log.area()
-  var most: i128 = 0
+  var best = Offer {}
   for row in grid.rows {
-    invariant most == 0 or can_fetch(grid.order.terms, log, most)
+    invariant best.value == 0 or can_fetch(grid.order.terms, log, best.value)
 
     proof cell_is_bought(grid, row, at, log.top)
     if row.class.cut <= log.length and row.cells[at] is some(price) {
-      most = max(most, area * worth(row.class.ordered, price))
+      value = area * worth(row.class.ordered, price)
+      if value >= best.value { best = Offer { ordered: row.class.ordered, value } }
     }
   }
 
-  most
+  best
 }
 
 // Returns the most that the mill pays for a log, and the positions of that length and band.
@@ -135,9 +139,9 @@ fn Account.best_sale(self, log: PastLog) -> (i128, Size, Size)? {
 // Counts a past log, and returns its values, or none if the mill wouldn't buy it.
 pub fn Account.add(edit self, log: PastLog) -> Values? {
   (at_mill, length_at, band_at) = try @best_sale(log)
-  values = Values { at_mill, in_grid: value_in(@grid, log) }
+  values = Values { at_mill, in_grid: best_offer(@grid, log).value }
   if @without_preferences is some(other) {
-    in_other = value_in(other, log)
+    in_other = best_offer(other, log).value
     prove in_other == 0 or can_fetch(@grid.order.terms, log, in_other)
     prove in_other <= at_mill
     @preference_cost += in_other - values.in_grid

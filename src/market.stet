@@ -1,0 +1,49 @@
+// The harvester gives each log to whichever grid pays most. A product is known here by the position
+// of its grid.
+import ./grid { Grid }
+import ./losses { Offer, best_offer }
+import ./past_logs { Batch, PastLog }
+
+// `buyer` is none if the log fetches nothing. `runner_up` is the most that any other grid pays.
+pub data Sale { buyer: Size? = none, offer: Offer = Offer {}, runner_up: i128 = 0 }
+
+// Returns the most that the log fetches in any grid but this product's.
+pub fn Sale.elsewhere(self, product: Size) -> i128 {
+  if @buyer == product { @runner_up } else { @offer.value }
+}
+
+// Returns the products that take this species and grade.
+pub fn takers_of(grids: [Grid], batch: Batch) -> List<Size> {
+  var takers = List<Size>()
+  for at, grid in grids {
+    if batch.suits(grid.order) { takers.push(at) }
+  }
+
+  takers
+}
+
+// A tie goes to the first of `takers`.
+pub fn sell(grids: [Grid], takers: [Size], log: PastLog) -> Sale {
+  var sale = Sale {}
+  for at in takers {
+    offer = best_offer(grids[at], log)
+    if offer.value > sale.offer.value {
+      sale = Sale { buyer: at, offer, runner_up: sale.offer.value }
+    } else {
+      sale.runner_up = max(sale.runner_up, offer.value)
+    }
+  }
+
+  sale
+}
+
+// Returns what the sample fetches, with each log counted once.
+pub fn total(grids: [Grid], sample: [Batch]) -> i128 {
+  var value: i128 = 0
+  for batch in sample {
+    takers = takers_of(grids, batch)
+    for log in batch.logs { value += sell(grids, takers, log).offer.value }
+  }
+
+  value
+}

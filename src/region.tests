@@ -1,0 +1,92 @@
+// Three of the model's mills that compete for the same stems, with a slow model of where each stem
+// goes. It's written from the ticket's words, and shares nothing with the program.
+import ./grid { Grid }
+import ./machine { Machine }
+import ./model { Stem, World }
+import ./order { Order }
+import ./outputs { Saved }
+import ./past_logs { Batch }
+import ./price_list
+
+// A stem has the grade of the mill whose world it's from. So all three take the first mill's stems,
+// and two take each of the others'.
+const stem_grades: List<Text> = ["", "B", "C"]
+const grades_taken: List<Text> = ["B, C", "B", "C"]
+
+// Mills that are drawn apart seldom have prices close enough to compete, so some are made alike.
+pub data Region { drawn: [World; 3], copies_first: [Bool; 3] }
+
+// The model's logs are so small that only its highest prices make them worth many cents.
+pub fn Region.mills(self) -> List<World> {
+  List.filled_by(3, at => {
+    terms = @drawn[if @copies_first[at] { 0 } else { at }].with_machine_of(@drawn[0])
+    World { ..terms, load: :tiny, prefers: @drawn[at].prefers, stems: @drawn[at].stems }
+  })
+}
+
+pub fn Region.list_text(self, at: Size) -> Text {
+  "mill M{at}\nproduct S, G\nsample grades {grades_taken[at]}\n{@mills()[at].product_text()}"
+}
+
+pub fn Region.sample_text(self) -> Text {
+  var text = "species,grade,length_mm,top_mm\n"
+  for at, world in @drawn {
+    for stem in world.stems {
+      text += "S,{stem_grades[at]},{stem.real_length()},{stem.real_top()}\n"
+    }
+  }
+
+  text
+}
+
+pub fn Region.machine(self) -> Machine { @drawn[0].machine() }
+pub fn Region.sample(self) -> List<Batch> { past_logs.parse(@sample_text()) }
+
+pub fn Region.orders(self) -> List<Order> {
+  List.filled_by(3, at => price_list.parse(@list_text(at), @machine().taper)[0])
+}
+
+pub fn classes_of(grid: Grid) -> Saved {
+  Saved { cuts: model.cuts_of(grid), edges: model.edges_of(grid) }
+}
+
+// What one mill's grid pays for a stem, if it's cut to one length.
+pub data Bid { mill: Size, ordered: Int, value: i128 }
+pub data Lot { stem: Stem, takers: List<Size>, bids: List<Bid> }
+
+pub fn Lot.winner(self) -> Bid? { @bids.max_by(bid => (bid.value, -bid.mill, bid.ordered)) }
+
+pub fn Lot.value_without(self, mill: Size) -> i128 {
+  @bids.filter(bid => bid.mill != mill).map(bid => bid.value).max() else 0
+}
+
+// Returns each stem, with every bid above 0 that these grids make for it.
+pub fn Region.lots(self, grids: [Saved]) -> List<Lot> {
+  mills = @mills()
+  var lots = List<Lot>()
+  for source, world in mills {
+    takers = [Size(0), 1, 2].filter(at => grades_taken[at].contains(stem_grades[source]))
+    for stem in world.stems {
+      bids = takers.flat_map(at => bids_for(stem, at, mills[at], grids[at]))
+      lots.push(Lot { stem, takers, bids })
+    }
+  }
+
+  lots
+}
+
+fn bids_for(stem: Stem, mill: Size, world: World, grid: Saved) -> List<Bid> {
+  from = grid.edges.last_where(edge => edge <= stem.real_top()) else return []
+  under = grid.edges.first_where(edge => edge > stem.real_top()) else return []
+  var bids = List<Bid>()
+  for cut in grid.cuts.filter(each => each.from <= stem.real_length()) {
+    value = stem.value(cut.ordered, world.cell(cut, from, under) else continue)
+    if value > 0 { bids.push(Bid { mill, ordered: cut.ordered, value }) }
+  }
+
+  bids
+}
+
+pub fn Region.total(self, grids: [Saved]) -> i128 {
+  @lots(grids).filter_map(lot => lot.winner()).sum(bid => bid.value)
+}
