@@ -4,11 +4,17 @@ import ./grid { DiameterClass, LengthClass }
 import ./machine { Machine }
 import ./order { Order, Terms }
 import ./past_logs { PastLog, worth }
+import ./rivals { Contested, Rivals }
 import ./units { Distance, round_down }
 
 // The places where a class may begin or end split the diameters into strips. This has what the
 // search needs to know about each strip, for each length that could have a class.
-pub data Strips { edges: List<Distance>, candidates: List<Candidate>, max_classes: Int }
+pub data Strips {
+  edges: List<Distance>,
+  candidates: List<Candidate>,
+  max_classes: Int,
+  rivals: Rivals? = none,  // This is none if the grid is chosen alone.
+}
 
 pub data Candidate {
   class: LengthClass,
@@ -16,16 +22,22 @@ pub data Candidate {
   area_below: List<Int>,  // For each edge, this adds up the thinner logs that are long enough.
 }
 
+// `gain` is what the past logs fetch above the rivals' offers, or 0 if the grid is chosen alone.
 // `value` is what the past logs are worth. `coverage` breaks ties in favour of wide, well paid
 // cells, which puts spare classes to use on sizes that the sample doesn't have.
-pub data Score { value: i128 = 0, coverage: i128 = 0 }
+pub data Score { gain: i128 = 0, value: i128 = 0, coverage: i128 = 0 }
 
 pub fn Score.beats(self, other: Score) -> Bool {
-  (@value, @coverage) > (other.value, other.coverage)
+  if @gain != other.gain { return @gain > other.gain }
+  if @value != other.value { @value > other.value } else { @coverage > other.coverage }
 }
 
 pub fn Score.plus(self, other: Score) -> Score {
-  Score { value: @value + other.value, coverage: @coverage + other.coverage }
+  Score {
+    gain: @gain + other.gain,
+    value: @value + other.value,
+    coverage: @coverage + other.coverage,
+  }
 }
 
 pub fn Strips.of(order: Order, machine: Machine, logs: [PastLog]) -> Strips {
@@ -48,6 +60,10 @@ pub fn Strips.of(order: Order, machine: Machine, logs: [PastLog]) -> Strips {
   }
 
   Strips { edges, candidates, max_classes: machine.diameter_classes }
+}
+
+pub fn Strips.rivals_for(self, logs: [Contested]) -> Rivals {
+  Rivals.of(@edges, @candidates.map(candidate => candidate.class.cut), logs)
 }
 
 // Returns the harvester's steps on either side of each of the mill's limits. A boundary anywhere
@@ -84,10 +100,11 @@ fn area_below(edges: [Distance], class: LengthClass, logs: [PastLog]) -> List<In
 
 // Returns the score with a class for every strip, which no other classes can beat.
 pub fn Strips.ceiling(self, chosen: [Size]) -> Score {
-  var score = Score {}
+  var score = Score {}, prices = List<Int?>.filled(chosen.size, none)
   for strip in 0..@edges.size - 1 {
-    prices = chosen.map(at => @candidates[at].prices[strip])
+    for i, at in chosen { prices[i] = @candidates[at].prices[strip] }
     score = score.plus(@class_score(chosen, prices, strip, strip + 1))
+    score.gain += @class_gain(chosen, prices, strip, strip + 1)
   }
 
   score
@@ -99,18 +116,19 @@ data Partial { score: Score, start: Size }
 // Returns the best classes for these candidates, which go from short to long, as indexes of the
 // edges between them. Of equally good answers, it gives one with the fewest classes.
 pub fn Strips.best_boundaries(self, chosen: [Size]) -> (Score, List<Size>) {
-  size = @edges.size
-
-  // best[count][end] is for `count` classes that end at edge `end`. They may begin anywhere.
-  var best = List.filled(@max_classes + 1, List<Partial?>.filled(size, none))
-  best[0] = List<Partial?>.filled(size, Partial { score: Score {}, start: 0 })
+  // best[end][count] is for `count` classes that end at edge `end`. They may begin anywhere.
+  var best = List<List<Partial>>.filled(@edges.size, [Partial { score: Score {}, start: 0 }])
   @each_class(chosen, (start, end, _, added) => {
-    for count in 0..@max_classes {
-      before = best[count][start] else continue
-      score = before.score.plus(added)
-      if best[count + 1][end] is some(known) and not score.beats(known.score) { continue }
-      best[count + 1][end] = Partial { score, start }
-    }
+    best.edit_two(start, end, (earlier, known) => {
+      for count, before in earlier.first_items(@max_classes) {
+        partial = Partial { score: before.score.plus(added), start }
+        if count + 1 == known.size {
+          known.push(partial)
+        } else if partial.score.beats(known[count + 1].score) {
+          known[count + 1] = partial
+        }
+      }
+    })
   })
 
   trace_back(best)
@@ -121,12 +139,22 @@ pub fn Strips.best_boundaries(self, chosen: [Size]) -> (Score, List<Size>) {
 pub fn Strips.each_class(self, chosen: [Size], visit: fn(Size, Size, [Int?], Score)) {
   for start in 0..@edges.size - 1 {
     var prices = chosen.map(at => @candidates[at].prices[start])
+    var gain: i128 = 0
     for end in start + 1..@edges.size {
+      var has_fallen = false
       for i, at in chosen {
-        prices[i] = lower(prices[i], @candidates[at].prices[end - 1])
+        price = lower(prices[i], @candidates[at].prices[end - 1])
+        if price != prices[i] { (prices[i], has_fallen) = (price, true) }
       }
 
-      visit(start, end, prices, @class_score(chosen, prices, start, end))
+      // The earlier strips' gain stands unless a price has fallen.
+      gain = if has_fallen {
+        @class_gain(chosen, prices, start, end)
+      } else {
+        gain + @class_gain(chosen, prices, end - 1, end)
+      }
+
+      visit(start, end, prices, Score { ..@class_score(chosen, prices, start, end), gain })
     }
   }
 }
@@ -140,32 +168,46 @@ fn Strips.class_score(self, chosen: [Size], prices: [Int?], start: Size, end: Si
   for i, at in chosen {
     price = prices[i] else continue
     candidate = @candidates[at]
-    score.coverage += i128(price) * (@edges[end] - @edges[start])
-    gain = worth(candidate.class.ordered, price) - best_worth
-    if gain > 0 {
-      score.value += gain * (candidate.area_below[end] - candidate.area_below[start])
-      best_worth += gain
+    score.coverage += price
+    extra = worth(candidate.class.ordered, price) - best_worth
+    if extra > 0 {
+      score.value += extra * (candidate.area_below[end] - candidate.area_below[start])
+      best_worth += extra
     }
   }
 
+  score.coverage *= @edges[end] - @edges[start]
   score
 }
 
-fn trace_back(best: [List<Partial?>]) -> (Score, List<Size>) {
+// The gain over the rivals adds up in the same way, but a strip at a time.
+fn Strips.class_gain(self, chosen: [Size], prices: [Int?], start: Size, end: Size) -> i128 {
+  others = @rivals else return 0
+  var gain: i128 = 0, best_worth: i128 = 0
+  for i, at in chosen {
+    offered = worth(@candidates[at].class.ordered, prices[i] else continue)
+    if offered <= best_worth { continue }
+    for strip in start..end {
+      gain += others.gain(at, strip, offered) - others.gain(at, strip, best_worth)
+    }
+
+    best_worth = offered
+  }
+
+  gain
+}
+
+fn trace_back(best: [List<Partial>]) -> (Score, List<Size>) {
   var top = Score {}, top_count = 0, top_end: Size = 0
-  for count, row in best {
-    for end, partial in row {
-      if partial is some(found) and found.score.beats(top) {
+  for count in 0..best[best.size - 1].size {
+    for end, partials in best {
+      if partials.get(count) is some(found) and found.score.beats(top) {
         (top, top_count, top_end) = (found.score, count, end)
       }
     }
   }
 
   var boundaries: List<Size> = [top_end]
-  for count in reverse 1..=top_count {
-    partial = best[count][boundaries[0]] else panic("each class follows one that was recorded")
-    boundaries.insert(0, partial.start)
-  }
-
+  for count in reverse 1..=top_count { boundaries.insert(0, best[boundaries[0]][count].start) }
   (top, boundaries)
 }

@@ -302,8 +302,8 @@ pub fn World.merit(self, cuts: [Cut], edges: [Int]) -> (Int, i128) {
   (served.size, @value(cuts, edges))
 }
 
-// Tries every grid whose diameter boundaries are where some cell's price changes.
-pub fn World.best_merit(self) -> (Int, i128) {
+// Every grid whose diameter boundaries are where some cell's price changes.
+pub fn World.possible_grids(self) -> List<(List<Cut>, List<Int>)> {
   step = @diameter_step
   var marks: List<Int> = [0]
   for mark in step..=22 by step {
@@ -314,16 +314,18 @@ pub fn World.best_merit(self) -> (Int, i128) {
     }
   }
 
-  var best: (Int, i128) = (0, 0)
+  var grids = List<(List<Cut>, List<Int>)>()
   for cuts in subsets(@cuts(), @length_classes) {
     if cuts.any(a => cuts.any(b => a.ordered < b.ordered and a.under > b.from)) { continue }
-    for edges in subsets(marks, @diameter_classes + 1) {
-      merit = @merit(cuts, edges)
-      if merit > best { best = merit }
-    }
+    for edges in subsets(marks, @diameter_classes + 1) { grids.push((cuts, edges)) }
   }
 
-  best
+  grids
+}
+
+pub fn World.best_merit(self) -> (Int, i128) {
+  @possible_grids().map(((cuts, edges)) => @merit(cuts, edges)).max()
+    else panic("the empty grid is possible")
 }
 
 // The most that the mill would pay for a stem, and the longest length at which it would.

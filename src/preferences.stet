@@ -24,7 +24,9 @@ fn Partial.outdoes(self, other: Partial) -> Bool {
   lead > 0 or (lead == 0 and not other.score.beats(@score))
 }
 
-fn Partial.rank(self) -> (Int, i128, i128) { (@served, @score.value, @score.coverage) }
+fn Partial.rank(self) -> (Int, i128, i128, i128) {
+  (@served, @score.gain, @score.value, @score.coverage)
+}
 
 // Without a limit, the number of rivals could double with each wanted length.
 const max_rivals = 16

@@ -11,7 +11,7 @@ import ./preferences
 pub data Plan { grid: Grid, is_exhaustive: Bool, without_preferences: Grid? = none }
 
 // About a second's work, in pairs of edges times classes.
-const default_effort = 200_000_000
+pub const default_effort = 200_000_000
 const max_selections = 100_000
 
 // A set of lengths with its best diameter classes. `lengths` are indexes of candidates, and
@@ -46,7 +46,7 @@ pub fn plan(order: Order, machine: Machine, logs: [PastLog], effort: Int = defau
   found
 }
 
-fn choose_grid(order: Order, machine: Machine, strips: Strips, effort: Int) -> Plan {
+pub fn choose_grid(order: Order, machine: Machine, strips: Strips, effort: Int) -> Plan {
   claim identical(result.grid.order, order) and result.grid.machine == machine
 
   var search = Search { order, strips, max_lengths: machine.length_classes }

@@ -1,5 +1,7 @@
-import ./model { World, cuts_of, edges_of }
+import ./model { Cut, World, cuts_of, edges_of }
 import ./order { ButtLimit, Rule, Terms }
+import ./region { Region, classes_of }
+import ./rivals { Contested }
 import ./samples { cm, harvester, log, order_of, rule, sawlogs }
 import ./units { millimetre, one }
 
@@ -142,4 +144,51 @@ test "no grid that the model tries has more preferred lengths, or as many and mo
 test "swapping keeps a preferred length if any grid can" (world: World) {
   grid = plan(world.order(), world.machine(), world.logs(), 0).grid
   expect (world.merit(cuts_of(grid), edges_of(grid)).0 > 0) == (world.best_merit().0 > 0)
+}
+
+// The preferred lengths, then the total, then the stems' value here, then the cells' prices times
+// their widths. `elsewhere` has what each stem fetches from the other mills.
+fn merit_among(
+  world: World,
+  elsewhere: [i128],
+  cuts: [Cut],
+  edges: [Int],
+) -> (Int, i128, i128, Int) {
+  var values = copy elsewhere, coverage = 0
+  for i in 1..edges.size {
+    for cut in cuts {
+      price = world.cell(cut, edges[i - 1], edges[i]) else continue
+      coverage += price * (edges[i] - edges[i - 1])
+      for at, stem in world.stems {
+        if cut.from <= stem.real_length() and edges[i - 1] <= stem.real_top() < edges[i] {
+          values[at] = max(values[at], stem.value(cut.ordered, price))
+        }
+      }
+    }
+  }
+
+  (preferred, value) = world.merit(cuts, edges)
+  (preferred, values.sum(), value, coverage)
+}
+
+test "against rivals, no grid that the model tries is better" (region: Region) {
+  grids = region.mills().map(mill => classes_of(plan(mill.order(), mill.machine(), []).grid))
+  lots = region.lots(grids)
+  elsewhere = lots.map(lot => lot.value_without(0))
+  drawn = World { ..region.mills()[0], stems: lots.map(lot => lot.stem) }
+  logs = drawn.logs()
+  var strips = Strips.of(drawn.order(), drawn.machine(), logs)
+  strips.rivals = strips.rivals_for(List.filled_by(logs.size, i => Contested {
+    log: logs[i],
+    elsewhere: elsewhere[i],
+  }))
+
+  for world in [drawn, World { ..drawn, prefers: [false; 5] }] {
+    found = choose_grid(world.order(), world.machine(), strips, default_effort)
+    merit = merit_among(world, elsewhere, cuts_of(found.grid), edges_of(found.grid))
+    expect found.is_exhaustive
+    for (cuts, edges) in world.possible_grids() {
+      expect merit >= merit_among(world, elsewhere, cuts, edges)
+    }
+  }
 }
