@@ -3,6 +3,7 @@
 import ./grid { Grid }
 import ./losses { Offer, best_offer }
 import ./past_logs { Batch, PastLog }
+import ./rivals { Contested }
 
 // `buyer` is none if the log fetches nothing. `runner_up` is the most that any other grid pays.
 pub data Sale { buyer: Size? = none, offer: Offer = Offer {}, runner_up: i128 = 0 }
@@ -46,4 +47,20 @@ pub fn total(grids: [Grid], sample: [Batch]) -> i128 {
   }
 
   value
+}
+
+// Returns each product's past logs, with what the other grids pay for them.
+pub fn contested_logs(grids: [Grid], sample: [Batch]) -> List<List<Contested>> {
+  var logs = List.filled(grids.size, List<Contested>())
+  for batch in sample {
+    takers = takers_of(grids, batch)
+    for log in batch.logs {
+      sale = sell(grids, takers, log)
+      for at in takers {
+        logs[at].push(Contested { log, elsewhere: sale.elsewhere(at) })
+      }
+    }
+  }
+
+  logs
 }

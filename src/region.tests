@@ -90,3 +90,8 @@ fn bids_for(stem: Stem, mill: Size, world: World, grid: Saved) -> List<Bid> {
 pub fn Region.total(self, grids: [Saved]) -> i128 {
   @lots(grids).filter_map(lot => lot.winner()).sum(bid => bid.value)
 }
+
+// How many of this mill's preferred lengths have an enabled cell.
+pub fn Region.preferred(self, grids: [Saved], at: Size) -> Int {
+  @mills()[at].merit(grids[at].cuts, grids[at].edges).0
+}

@@ -1,0 +1,79 @@
+// Chooses the products' grids together, so that none spends its classes on logs that another gets.
+import ./diameters { Strips }
+import ./grid { Grid }
+import ./losses { best_offer }
+import ./machine { Machine }
+import ./market
+import ./order { Order }
+import ./past_logs { Batch }
+import ./rivals { Contested }
+import ./search { Plan, choose_grid, default_effort }
+
+// `alone` has the grids that the products got on their own.
+pub data Choice { plans: List<Plan>, alone: List<Grid> }
+
+// A product's latest search, and what the total would gain by the grid that it found.
+// `is_exhaustive` is false if that search or an earlier one was cut short.
+data Proposal { strips: Strips, grid: Grid, is_exhaustive: Bool, gain: i128 = 0 }
+
+pub fn choose(
+  orders: [Order],
+  machine: Machine,
+  sample: [Batch],
+  effort: Int = default_effort,
+) -> Choice {
+  var proposals = orders.map(order => Proposal.alone(order, machine, sample, effort))
+  alone = proposals.map(proposal => proposal.grid)
+  var grids = copy alone, total = market.total(grids, sample)
+  loop {
+    logs = market.contested_logs(grids, sample)
+    for at, edit proposal in proposals { proposal.renew(grids[at], logs[at], effort) }
+
+    // Of equal gains, this finds the first.
+    best = proposals.find_min_by(proposal => -proposal.gain) else break
+    var changed = copy grids
+    changed[best] = proposals[best].grid
+    changed_total = market.total(changed, sample)
+    if changed_total <= total { break }
+    (grids, total) = (changed, changed_total)
+  }
+
+  plans = List.filled_by(grids.size, at => Plan {
+    grid: grids[at],
+    is_exhaustive: proposals[at].is_exhaustive,
+  })
+
+  Choice { plans, alone }
+}
+
+fn Proposal.alone(order: Order, machine: Machine, sample: [Batch], effort: Int) -> Proposal {
+  strips = Strips.of(order, machine, past_logs.logs_for(sample, order))
+  found = choose_grid(order, machine, strips, effort)
+  Proposal { strips, grid: found.grid, is_exhaustive: found.is_exhaustive }
+}
+
+// Finds the product's best grid with the others as they now stand.
+fn Proposal.renew(edit self, present: Grid, logs: [Contested], effort: Int) {
+  rivals = @strips.rivals_for(logs)
+
+  // Against the same offers, the search would find the same grid.
+  if @strips.rivals != rivals {
+    @strips.rivals = rivals
+    found = choose_grid(present.order, present.machine, @strips, effort)
+    if not found.is_exhaustive { @is_exhaustive = false }
+    @grid = found.grid
+  }
+
+  // A search that's cut short may lose a preferred length.
+  if preferred_lengths(@grid) < preferred_lengths(present) { @grid = present }
+  @gain = value_with(@grid, logs) - value_with(present, logs)
+}
+
+fn preferred_lengths(grid: Grid) -> Int {
+  grid.rows.count(row => grid.order.preferred.has(row.class.ordered))
+}
+
+// Returns what the logs fetch, in this grid or elsewhere.
+fn value_with(grid: Grid, logs: [Contested]) -> i128 {
+  logs.sum(each => max(best_offer(grid, each.log).value, each.elsewhere))
+}
