@@ -8,10 +8,11 @@ import ./grid_file
 import ./lines { Mistake }
 import ./machine { Machine }
 import ./order { Order, name_key }
-import ./past_logs
+import ./past_logs { Batch }
 import ./price_list
-import ./search
+import ./search { Plan }
 import ./summary
+import ./together
 
 // Converts mills' price lists into a harvester's length and diameter price grids.
 data Options {
@@ -19,6 +20,7 @@ data Options {
   machine: cli.File,        // what the harvester accepts
   logs: cli.File,           // a sample of past logs, as CSV
   out: cli.File,            // where to write the grids, as CSV
+  together: Bool,           // choose the grids to suit each other, and show where the logs go
 }
 
 type PriceLists = List<cli.File> where it.size > 0, "name at least one price list"
@@ -148,6 +150,21 @@ spec fn is_for(grid: Grid, order: Order, harvester: Machine) -> Bool {
   identical(grid.order, order) and grid.machine == harvester
 }
 
+// If the grids are chosen together, this also returns the ones that were chosen alone.
+fn make_plans(
+  orders: [Order],
+  harvester: Machine,
+  sample: [Batch],
+  is_together: Bool,
+) -> (List<Plan>, List<Grid>?) {
+  if is_together {
+    choice = together.choose(orders, harvester, sample)
+    return (choice.plans, choice.alone)
+  }
+
+  (orders.map(order => search.plan(order, harvester, past_logs.logs_for(sample, order))), none)
+}
+
 fn run(options: Options) {
   // `save` gets a grid for each product that was read, on the harvester that was read.
   claim if succeeds { save returned _ }
@@ -164,7 +181,7 @@ fn run(options: Options) {
   }
 
   // The report is about the same grids.
-  claim before summary.full_report(plans, _) {
+  claim before summary.full_report(plans, _, _) {
     any grid_file.write(grids) returned _ { identical(grids, plans.map(plan => plan.grid)) }
   }
 
@@ -173,12 +190,12 @@ fn run(options: Options) {
   harvester = load(options.machine, machine.parse)
   orders = load_orders(options.price_lists, harvester)
   sample = load(options.logs, past_logs.parse)
-  plans = orders.map(order => search.plan(order, harvester, past_logs.logs_for(sample, order)))
+  (plans, alone) = make_plans(orders, harvester, sample, options.together)
 
   // The search can take a minute, so a file may have been put there since.
   refuse_to_overwrite_other_files(options.out)
   save(options, grid_file.write(plans.map(plan => plan.grid)))
-  io.write_stdout(summary.full_report(plans, sample)) catch e {
+  io.write_stdout(summary.full_report(plans, sample, alone)) catch e {
     message = "the grids were saved, but the report is incomplete: {e.unquoted()}"
     fail Failure { exit_code: output_lost, message }
   }

@@ -6,6 +6,7 @@ import server/scenarios {
 }
 import ./model { World }
 import ./outputs
+import ./region { Region }
 
 const harvester = """
   length classes 2
@@ -343,5 +344,23 @@ test "a cost is noted under its own product, after the preferences that are left
     report = report_with(1, 1, two_products, "Pine,385,220\n")
     expect report.split_text("\n\n").filter(part => part.starts_with("Notes"))
       == ["Notes\n  - The mill prefers 6.7 m, which this grid leaves out.", spruce_notes]
+  })
+}
+
+test "grids that are chosen together get the model's cells, losses and logs" (region: Region)
+    with scenarios {
+  with_tool(() => {
+    write_file("harvester", region.drawn[0].machine_text())
+    write_file("logs", region.sample_text())
+    for at in 0..3 { write_file("mill{at}", region.list_text(at)) }
+    runs = ["", "--together "].map(option => {
+      result = run_command("{option}--machine harvester --logs logs --out grids mill0 mill1 mill2")
+      expect result.exit_code == 0 and result.stderr == ""
+      saved = read_file("grids") else panic("they were saved")
+      (region.check_products(saved, result.stdout), result.stdout)
+    })
+
+    (grids, report) = runs[1]
+    region.check_together(runs[0].0, grids, report)
   })
 }

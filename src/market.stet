@@ -64,3 +64,18 @@ pub fn contested_logs(grids: [Grid], sample: [Batch]) -> List<List<Contested>> {
 
   logs
 }
+
+// The logs that go to a product. `volume` is in trillionths of a cubic metre.
+pub data Delivery { logs: Int = 0, volume: i128 = 0, value: i128 = 0 }
+
+pub fn Delivery.add(edit self, other: Delivery) {
+  @logs += other.logs
+  @volume += other.volume
+  @value += other.value
+}
+
+pub fn deliver(edit deliveries: [Delivery], log: PastLog, sale: Sale) {
+  buyer = sale.buyer else return
+  Offer { ordered, value } = sale.offer
+  deliveries[buyer].add(Delivery { logs: 1, volume: log.volume(ordered), value })
+}

@@ -34,14 +34,14 @@ pub fn check_preference_cost(world: World, names: [Text], saved: Saved, freed: S
   expect gain <= lost
 }
 
-fn part_about(names: [Text], report: Str) -> Text {
+pub fn part_about(names: [Text], report: Str) -> Text {
   title = "{names[0]}: {names[1]}, {names[2]}"
   rest = report.cut_text("{title}\n{"=".repeat(title.size)}\n").1 else panic("it has a heading")
   rest.cut_text("\n=").0
 }
 
 // Reads a number such as "1,234.5" as a count of the last of so many decimal places.
-fn read_number(text: Str, places: Int) -> Int {
+pub fn read_number(text: Str, places: Int) -> Int {
   (whole, fraction) = text.cut('.')
   expect (fraction else "").size <= places
   "{whole.replace(",", "")}{(fraction else "").pad_end(places, '0')}".to_int()
@@ -59,12 +59,12 @@ fn read_lengths(text: Str) -> List<Int> {
   lengths
 }
 
-fn section(part: Str, title: Str) -> List<Text> {
+pub fn section(part: Str, title: Str) -> List<Text> {
   body = part.cut_text("\n{title}\n").1 else return []
   body.cut_text("\n\n").0.lines().map(line => Text(line.trim()))
 }
 
-fn columns(line: Str) -> List<Text> {
+pub fn columns(line: Str) -> List<Text> {
   line.split_text("  ").map(cell => Text(cell.trim())).filter(cell => not cell.is_empty())
 }
 
@@ -219,7 +219,7 @@ fn rows_of_length(world: World, saved: Saved, ordered: Int) -> List<Row> {
   rows
 }
 
-fn cents(value: i128) -> i128 { (value + 50_000_000_000_000) / 100_000_000_000_000 }
+pub fn cents(value: i128) -> i128 { (value + 50_000_000_000_000) / 100_000_000_000_000 }
 
 fn read_row(line: Str, is_left_out: Bool) -> Row {
   cells = columns(line)

@@ -42,6 +42,9 @@ pub fn PastLog.area(self) -> Int {
   Int(i128(@top) * @top * quarter_pi_millionths / (millimetre * millimetre * 1_000_000))
 }
 
+// Returns the volume that the log is valued by at this length, in trillionths of a cubic metre.
+pub fn PastLog.volume(self, ordered: Distance) -> i128 { @area() * worth(ordered, 1) }
+
 pub fn worth(ordered: Distance, price: Int) -> i128 { i128(ordered / 1000) * price }
 
 data SizeColumn { at: Size, name: Text, unit: Unit }

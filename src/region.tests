@@ -4,7 +4,7 @@ import ./grid { Grid }
 import ./machine { Machine }
 import ./model { Stem, World }
 import ./order { Order }
-import ./outputs { Saved }
+import ./outputs { Saved, cents, columns, read_number }
 import ./past_logs { Batch }
 import ./price_list
 
@@ -94,4 +94,40 @@ pub fn Region.total(self, grids: [Saved]) -> i128 {
 // How many of this mill's preferred lengths have an enabled cell.
 pub fn Region.preferred(self, grids: [Saved], at: Size) -> Int {
   @mills()[at].merit(grids[at].cuts, grids[at].edges).0
+}
+
+pub fn names_of(at: Size) -> List<Text> { ["M{at}", "S", "G"] }
+
+// Checks each product's rows in the CSV and its section of the report, and returns the grids.
+pub fn Region.check_products(self, csv: Str, report: Str) -> List<Saved> {
+  lots = @lots(List.filled(3, Saved {}))
+  List.filled_by(3, at => {
+    stems = lots.filter(lot => lot.takers.has(at)).map(lot => lot.stem)
+    outputs.check(World { ..@mills()[at], stems }, names_of(at), csv, report)
+  })
+}
+
+// Checks what a report says only if the grids were chosen together.
+pub fn Region.check_together(self, alone: [Saved], grids: [Saved], report: Str) {
+  for at in 0..3 {
+    expect outputs.part_about(names_of(at), report).contains("This grid was changed")
+      == (grids[at] != alone[at])
+  }
+
+  rows = report.lines().last_items(6).map(columns)
+  sold = @lots(grids).filter_map(lot => (lot.stem, try lot.winner()))
+  for at, row in rows[..4] {
+    won = sold.filter(((_, bid)) => bid.mill == at or at == 3)
+    volume = won.sum(((stem, bid)) => stem.value(bid.ordered, 1))
+    expect row[0] == if at == 3 { "Total" } else { "M{at}: S, G" }
+    expect read_number(row[1], 0) == won.size
+    expect read_number(row[2], 3) == (volume + 500_000_000) / 1_000_000_000
+    expect read_number(row[3], 2) == cents(won.sum(((_, bid)) => bid.value))
+  }
+
+  once =
+    report.lines().first_where(line => line.starts_with("Each log once")) else panic("it's there")
+  expect read_number(columns(once)[3], 2) == cents(@total(grids))
+  gain = rows[5][0].trim_prefix("Choosing the grids together gains ").trim_suffix(".")
+  expect read_number(gain, 2) == cents(@total(grids) - @total(alone))
 }

@@ -3,11 +3,14 @@ import printf
 import unicode { Align }
 import ./grid { Grid }
 import ./losses { Account, Finding, Loss, Values }
-import ./order { Order, Rule, no_upper_limit }
+import ./order { Order, Rule, cubic_metre, no_upper_limit }
 import ./past_logs { value_per_cent }
 import ./units { Distance, in_centimetres, in_millimetres, millimetre, price_text }
 
-pub fn product(account: Account, is_exhaustive: Bool) -> Text {
+// How a product stands among the others, if their grids were chosen together.
+pub data Standing { is_changed: Bool }
+
+pub fn product(account: Account, is_exhaustive: Bool, standing: Standing? = none) -> Text {
   order = account.grid.order
   findings = account.findings()
   heading(order.title())
@@ -17,7 +20,7 @@ pub fn product(account: Account, is_exhaustive: Bool) -> Text {
     + section("Premiums and prices flattened", flattened_table(order, findings))
     + section("Lost to rounding", bullets(rounding(account)))
     + section("Judge by eye", bullets(by_eye(order)))
-    + section("Notes", bullets(notes(account, is_exhaustive)))
+    + section("Notes", bullets(notes(account, is_exhaustive, standing)))
 }
 
 pub fn heading(title: Str) -> Text {
@@ -39,6 +42,13 @@ fn in_cents(value: i128) -> i128 { (value + value_per_cent / 2) / value_per_cent
 pub fn money(value: i128) -> Text {
   cents = in_cents(value)
   "{(cents / 100).text().with_commas()}.{Int(cents % 100).zero_pad(2)}"
+}
+
+const litre = cubic_metre / 1000
+
+pub fn cubic_metres(volume: i128) -> Text {
+  litres = (volume + litre / 2) / litre
+  "{(litres / 1000).text().with_commas()}.{Int(litres % 1000).zero_pad(3)}"
 }
 
 pub fn share_lost(values: Values) -> Text {
@@ -177,7 +187,7 @@ fn by_eye(order: Order) -> List<Text> {
   [item] + order.by_eye
 }
 
-fn notes(account: Account, is_exhaustive: Bool) -> List<Text> {
+fn notes(account: Account, is_exhaustive: Bool, standing: Standing?) -> List<Text> {
   grid = account.grid
   order = grid.order
   var items = List<Text>()
@@ -190,6 +200,10 @@ fn notes(account: Account, is_exhaustive: Bool) -> List<Text> {
     cost = money(account.preference_cost)
     lost = money(account.totals.at_mill - account.totals.in_grid)
     items.push("Keeping the mill's preferred lengths costs {cost} of the {lost} lost.")
+  }
+
+  if standing?.is_changed == true {
+    items.push("This grid was changed to suit the other products.")
   }
 
   if order.terms.overlap is :lowest {

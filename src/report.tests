@@ -100,7 +100,7 @@ fn cost_notes(price: Int, kept: Int, freed: Int) -> List<Text> {
   var account =
     Account(grid_of(terms, machine, [kept], [10, 11]), grid_of(terms, machine, [freed], [10, 11]))
   _ = account.add(log(500, 10))
-  notes(account, true)
+  notes(account, true, none)
 }
 
 test "a preference's exact cost is rounded, and is noted from half a cent" {
@@ -115,4 +115,11 @@ test "a preference's exact cost is rounded, and is noted from half a cent" {
 
 test "there's no cost if a search that was cut short does worse without the preference" {
   expect cost_notes(60 * one, 490, 430).is_empty()
+}
+
+test cubic_metres {
+  0                              => "0.000"
+  litre / 2 - 1                  => "0.000"
+  litre / 2                      => "0.001"
+  1000 * cubic_metre - litre / 2 => "1,000.000"
 }

@@ -1,7 +1,9 @@
 // Puts the products' reports together, and values the whole sample. Mills' specifications overlap,
 // so there each log is counted once, for whichever product pays most for it.
 import unicode
+import ./grid { Grid }
 import ./losses { Account, Values }
+import ./market { Delivery }
 import ./past_logs { Batch }
 import ./report { money }
 import ./search { Plan }
@@ -12,24 +14,34 @@ data Tally {
   contested: Int = 0,  // More than one product takes these logs.
   wrong_size: Int = 0,
   unwanted: List<Text> = [],  // This describes each batch whose species and grade nobody takes.
+  deliveries: List<Delivery>? = none,  // Each product has one, if the grids were chosen together.
 }
 
-pub fn full_report(plans: [Plan], sample: [Batch]) -> Text {
+// If the plans were made together, `alone` has the grids that the products got on their own.
+pub fn full_report(plans: [Plan], sample: [Batch], alone: List<Grid>? = none) -> Text {
+  grids = plans.map(plan => plan.grid)
   var accounts = plans.map(plan => Account(plan.grid, plan.without_preferences)), tally = Tally {}
-  for batch in sample { tally.add(batch, edit accounts) }
+  if alone is not none { tally.deliveries = List.filled(plans.size, Delivery {}) }
+  for batch in sample { tally.add(batch, grids, edit accounts) }
 
   var parts = List<Text>()
-  for at, account in accounts { parts.push(report.product(account, plans[at].is_exhaustive)) }
+  for at, account in accounts {
+    standing = alone.map(before => report.Standing { is_changed: before[at] != grids[at] })
+    parts.push(report.product(account, plans[at].is_exhaustive, standing))
+  }
+
   parts.push(summary(accounts, tally))
+  if alone is some(before) and tally.deliveries is some(deliveries) {
+    gain = tally.totals.in_grid - market.total(before, sample)
+    parts.push(destinations(grids, deliveries))
+    parts.push("Choosing the grids together gains {money(gain)}.\n")
+  }
+
   parts.join("\n")
 }
 
-fn Tally.add(edit self, batch: Batch, edit accounts: List<Account>) {
-  var takers = List<Size>()
-  for at, account in accounts {
-    if batch.suits(account.grid.order) { takers.push(at) }
-  }
-
+fn Tally.add(edit self, batch: Batch, grids: [Grid], edit accounts: List<Account>) {
+  takers = market.takers_of(grids, batch)
   if takers.is_empty() {
     name = if batch.grade.is_empty() { batch.species } else { "{batch.species}, {batch.grade}" }
     @unwanted.push("No product takes {name} ({logs_text(batch.logs.size)}).")
@@ -37,6 +49,10 @@ fn Tally.add(edit self, batch: Batch, edit accounts: List<Account>) {
   }
 
   for log in batch.logs {
+    if edit @deliveries is some(deliveries) {
+      market.deliver(edit deliveries, log, market.sell(grids, takers, log))
+    }
+
     var best = Values {}, buyers = 0
     for at in takers {
       values = accounts[at].add(log) else continue
@@ -87,4 +103,19 @@ fn row(name: Str, logs: Int, values: Values) -> List<Text> {
     money(values.at_mill - values.in_grid),
     report.share_lost(values),
   ]
+}
+
+fn destinations(grids: [Grid], deliveries: [Delivery]) -> Text {
+  var rows: List<List<Text>> = [["Product", "Logs", "m3", "Value"]], all = Delivery {}
+  for at, delivery in deliveries {
+    rows.push(delivery_row(grids[at].order.title(), delivery))
+    all.add(delivery)
+  }
+
+  rows.push(delivery_row("Total", all))
+  report.heading("Where the logs go") + unicode.format_table(rows, [:left, :right, :right, :right])
+}
+
+fn delivery_row(name: Str, delivery: Delivery) -> List<Text> {
+  [name, delivery.logs.with_commas(), report.cubic_metres(delivery.volume), money(delivery.value)]
 }

@@ -79,3 +79,15 @@ example=$(dirname "$0")/../example
   "$example/granvik.txt" "$example/northfork.txt" > report
 grep -qxF 'Northfork,Spruce,#2 Saw,487.68,503,507,305,555,yes,79.50' grids.csv
 grep -qF '87.04 lost (5.6%)' report
+
+# Choosing its grids together raises the total, and by more if there are fewer classes.
+together() {
+  "$PROGRAM" --together --machine "$1" --logs "$example/past-logs.csv" --out grids.csv \
+    "$example/granvik.txt" "$example/northfork.txt" > report
+}
+
+together "$example/harvester.txt"
+grep -q '^Total .* 1,966.08$' report
+sed 's/classes 4/classes 2/' "$example/harvester.txt" > small
+together small
+grep -q '^Total .* 1,865.40$' report
