@@ -136,15 +136,16 @@ fn Account.best_sale(self, log: PastLog) -> (i128, Size, Size)? {
   (most, length_at, band_at)
 }
 
-// Counts a past log, and returns its values, or none if the mill wouldn't buy it.
-pub fn Account.add(edit self, log: PastLog) -> Values? {
+// Counts a past log, and returns its values, or none if the mill wouldn't buy it. If the grids were
+// chosen together, `elsewhere` is the most that another pays for it, which no preference can lose.
+pub fn Account.add(edit self, log: PastLog, elsewhere: i128 = 0) -> Values? {
   (at_mill, length_at, band_at) = try @best_sale(log)
   values = Values { at_mill, in_grid: best_offer(@grid, log).value }
   if @without_preferences is some(other) {
     in_other = best_offer(other, log).value
     prove in_other == 0 or can_fetch(@grid.order.terms, log, in_other)
     prove in_other <= at_mill
-    @preference_cost += in_other - values.in_grid
+    @preference_cost += max(in_other, elsewhere) - max(values.in_grid, elsewhere)
   }
 
   @logs += 1

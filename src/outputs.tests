@@ -27,11 +27,15 @@ pub fn check_preference_cost(world: World, names: [Text], saved: Saved, freed: S
   in_grid = world.value(saved.cuts, saved.edges)
   gain = cents(world.value(freed.cuts, freed.edges) - in_grid)
   lost = cents(world.mill_value() - in_grid)
-  noted = section(part_about(names, report), "Notes")
-    .filter(note => note.starts_with("- Keeping the mill's preferred lengths costs "))
-    .flat_map(note => [7, 10].map(at => i128(read_number(note.words().list()[at], 2))))
+  noted = noted_costs(names, report)
   expect if gain > 0 { noted == [gain, lost] } else { noted.is_empty() }
   expect gain <= lost
+}
+
+pub fn noted_costs(names: [Text], report: Str) -> List<i128> {
+  section(part_about(names, report), "Notes")
+    .filter(note => note.starts_with("- Keeping the mill's preferred lengths costs "))
+    .flat_map(note => [7, 10].map(at => i128(read_number(note.words().list()[at], 2))))
 }
 
 pub fn part_about(names: [Text], report: Str) -> Text {

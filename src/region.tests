@@ -91,6 +91,14 @@ pub fn Region.total(self, grids: [Saved]) -> i128 {
   @lots(grids).filter_map(lot => lot.winner()).sum(bid => bid.value)
 }
 
+// What the stems fetch with no grids in the way.
+pub fn Region.mill_value(self) -> i128 {
+  mills = @mills()
+  @lots(List.filled(3, Saved {})).sum(lot => {
+    lot.takers.filter_map(at => mills[at].best_sale(lot.stem)).map(sale => sale.0).max() else 0
+  })
+}
+
 // How many of this mill's preferred lengths have an enabled cell.
 pub fn Region.preferred(self, grids: [Saved], at: Size) -> Int {
   @mills()[at].merit(grids[at].cuts, grids[at].edges).0

@@ -7,8 +7,9 @@ import ./order { Order, Rule, cubic_metre, no_upper_limit }
 import ./past_logs { value_per_cent }
 import ./units { Distance, in_centimetres, in_millimetres, millimetre, price_text }
 
-// How a product stands among the others, if their grids were chosen together.
-pub data Standing { is_changed: Bool }
+// How a product stands among the others, if their grids were chosen together. `lost_in_all` is the
+// whole sample's loss, with each log counted once.
+pub data Standing { is_changed: Bool, lost_in_all: i128 }
 
 pub fn product(account: Account, is_exhaustive: Bool, standing: Standing? = none) -> Text {
   order = account.grid.order
@@ -198,8 +199,13 @@ fn notes(account: Account, is_exhaustive: Bool, standing: Standing?) -> List<Tex
 
   if in_cents(account.preference_cost) > 0 {
     cost = money(account.preference_cost)
-    lost = money(account.totals.at_mill - account.totals.in_grid)
-    items.push("Keeping the mill's preferred lengths costs {cost} of the {lost} lost.")
+    lost = if standing is some(among) {
+      "{money(among.lost_in_all)} lost over all products"
+    } else {
+      "{money(account.totals.at_mill - account.totals.in_grid)} lost"
+    }
+
+    items.push("Keeping the mill's preferred lengths costs {cost} of the {lost}.")
   }
 
   if standing?.is_changed == true {

@@ -37,13 +37,14 @@ pub fn plan(order: Order, machine: Machine, logs: [PastLog], effort: Int = defau
   claim identical(result.grid.order, order) and result.grid.machine == machine
 
   strips = Strips.of(order, machine, logs)
-  var found = choose_grid(order, machine, strips, effort)
-  if not order.preferred.is_empty() {
-    indifferent = Order { ..order, preferred: [] }
-    found.without_preferences = choose_grid(indifferent, machine, strips, effort).grid
-  }
+  found = choose_grid(order, machine, strips, effort)
+  Plan { ..found, without_preferences: without_preferences(order, machine, strips, effort) }
+}
 
-  found
+// Returns none if the order has no preferences.
+pub fn without_preferences(order: Order, machine: Machine, strips: Strips, effort: Int) -> Grid? {
+  if order.preferred.is_empty() { return none }
+  choose_grid(Order { ..order, preferred: [] }, machine, strips, effort).grid
 }
 
 pub fn choose_grid(order: Order, machine: Machine, strips: Strips, effort: Int) -> Plan {

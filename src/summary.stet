@@ -3,9 +3,9 @@
 import unicode
 import ./grid { Grid }
 import ./losses { Account, Values }
-import ./market { Delivery }
+import ./market { Delivery, Sale }
 import ./past_logs { Batch }
-import ./report { money }
+import ./report { Standing, money }
 import ./search { Plan }
 
 data Tally {
@@ -24,9 +24,10 @@ pub fn full_report(plans: [Plan], sample: [Batch], alone: List<Grid>? = none) ->
   if alone is not none { tally.deliveries = List.filled(plans.size, Delivery {}) }
   for batch in sample { tally.add(batch, grids, edit accounts) }
 
+  lost_in_all = tally.totals.at_mill - tally.totals.in_grid
   var parts = List<Text>()
   for at, account in accounts {
-    standing = alone.map(before => report.Standing { is_changed: before[at] != grids[at] })
+    standing = alone.map(before => Standing { is_changed: before[at] != grids[at], lost_in_all })
     parts.push(report.product(account, plans[at].is_exhaustive, standing))
   }
 
@@ -49,13 +50,16 @@ fn Tally.add(edit self, batch: Batch, grids: [Grid], edit accounts: List<Account
   }
 
   for log in batch.logs {
+    // A grid that was chosen alone is judged as if no other would take the log.
+    var sale = Sale {}
     if edit @deliveries is some(deliveries) {
-      market.deliver(edit deliveries, log, market.sell(grids, takers, log))
+      sale = market.sell(grids, takers, log)
+      market.deliver(edit deliveries, log, sale)
     }
 
     var best = Values {}, buyers = 0
     for at in takers {
-      values = accounts[at].add(log) else continue
+      values = accounts[at].add(log, sale.elsewhere(at)) else continue
       best.at_mill = max(best.at_mill, values.at_mill)
       best.in_grid = max(best.in_grid, values.in_grid)
       buyers += 1

@@ -7,7 +7,7 @@ import ./market
 import ./order { Order }
 import ./past_logs { Batch }
 import ./rivals { Contested }
-import ./search { Plan, choose_grid, default_effort }
+import ./search { Plan, choose_grid, default_effort, without_preferences }
 
 // `alone` has the grids that the products got on their own.
 pub data Choice { plans: List<Plan>, alone: List<Grid> }
@@ -38,9 +38,11 @@ pub fn choose(
     (grids, total) = (changed, changed_total)
   }
 
+  // The last round changed nothing, so its rivals are the final ones.
   plans = List.filled_by(grids.size, at => Plan {
     grid: grids[at],
     is_exhaustive: proposals[at].is_exhaustive,
+    without_preferences: without_preferences(orders[at], machine, proposals[at].strips, effort),
   })
 
   Choice { plans, alone }

@@ -1,12 +1,14 @@
+import ./model { World }
 import ./order { Rule, Terms }
-import ./outputs { Saved }
+import ./outputs { Saved, cents }
 import ./past_logs { PastLog }
-import ./region { Region, classes_of }
+import ./region { Region, classes_of, names_of }
 import ./samples { cm, harvester, log, order_of, rule }
+import ./summary
 import ./units { Distance, millimetre }
 
 // Searches for one mill's grid, against what the model says that the others pay.
-fn search_among(region: Region, grids: [Saved], at: Size, effort: Int) -> Plan {
+fn search_among(region: Region, grids: [Saved], at: Size, mill: World, effort: Int) -> Plan {
   logs = region.lots(grids).filter(lot => lot.takers.has(at)).map(lot => Contested {
     log: PastLog {
       length: lot.stem.real_length() * millimetre,
@@ -15,7 +17,7 @@ fn search_among(region: Region, grids: [Saved], at: Size, effort: Int) -> Plan {
     elsewhere: lot.value_without(at),
   })
 
-  order = region.mills()[at].order()
+  order = mill.order()
   var strips = Strips.of(order, region.machine(), logs.map(each => each.log))
   strips.rivals = strips.rivals_for(logs)
   choose_grid(order, region.machine(), strips, effort)
@@ -28,8 +30,8 @@ fn choose_slowly(region: Region, alone: [Plan], effort: Int) -> (List<Saved>, Li
   var are_exhaustive = alone.map(plan => plan.is_exhaustive)
   loop {
     var best = copy grids
-    for at in 0..3 {
-      found = search_among(region, grids, at, effort)
+    for at, mill in region.mills() {
+      found = search_among(region, grids, at, mill, effort)
       if not found.is_exhaustive { are_exhaustive[at] = false }
       var changed = copy grids
       changed[at] = classes_of(found.grid)
@@ -59,6 +61,26 @@ test "the grids are those that the ticket's steps give, even if the searches are
   expect region.total(after) >= region.total(before)
   for at in 0..3 {
     expect region.preferred(after, at) >= region.preferred(before, at)
+  }
+}
+
+test "a preference costs what the total would gain if just that grid were chosen without it" (
+  region: Region,
+  is_quick: Bool,
+) {
+  effort = if is_quick { 0 } else { default_effort }
+  choice = choose(region.orders(), region.machine(), region.sample(), effort)
+  report = summary.full_report(choice.plans, region.sample(), choice.alone)
+  grids = choice.plans.map(plan => classes_of(plan.grid))
+  lost = cents(region.mill_value() - region.total(grids))
+  for at, mill in region.mills() {
+    indifferent = World { ..mill, prefers: [false; 5] }
+    var freed = copy grids
+    freed[at] = classes_of(search_among(region, grids, at, indifferent, effort).grid)
+    gain = cents(region.total(freed) - region.total(grids))
+    noted = outputs.noted_costs(names_of(at), report)
+    expect if gain > 0 { noted == [gain, lost] } else { noted.is_empty() }
+    expect gain <= lost
   }
 }
 
