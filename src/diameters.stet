@@ -101,10 +101,11 @@ fn area_below(edges: [Distance], class: LengthClass, logs: [PastLog]) -> List<In
 // Returns the score with a class for every strip, which no other classes can beat.
 pub fn Strips.ceiling(self, chosen: [Size]) -> Score {
   var score = Score {}, prices = List<Int?>.filled(chosen.size, none)
+  var known = List.filled(chosen.size, LengthGain {})
   for strip in 0..@edges.size - 1 {
     for i, at in chosen { prices[i] = @candidates[at].prices[strip] }
     score = score.plus(@class_score(chosen, prices, strip, strip + 1))
-    score.gain += @class_gain(chosen, prices, strip, strip + 1)
+    score.gain += @class_gain(chosen, prices, strip, strip + 1, edit known)
   }
 
   score
@@ -137,23 +138,15 @@ pub fn Strips.best_boundaries(self, chosen: [Size]) -> (Score, List<Size>) {
 // Visits each class that there could be, in order of its first edge. `visit` gets the indexes of
 // its two edges, its price for each of these candidates, and its score.
 pub fn Strips.each_class(self, chosen: [Size], visit: fn(Size, Size, [Int?], Score)) {
+  var known = List.filled(chosen.size, LengthGain {})
   for start in 0..@edges.size - 1 {
     var prices = chosen.map(at => @candidates[at].prices[start])
-    var gain: i128 = 0
     for end in start + 1..@edges.size {
-      var has_fallen = false
       for i, at in chosen {
-        price = lower(prices[i], @candidates[at].prices[end - 1])
-        if price != prices[i] { (prices[i], has_fallen) = (price, true) }
+        prices[i] = lower(prices[i], @candidates[at].prices[end - 1])
       }
 
-      // The earlier strips' gain stands unless a price has fallen.
-      gain = if has_fallen {
-        @class_gain(chosen, prices, start, end)
-      } else {
-        gain + @class_gain(chosen, prices, end - 1, end)
-      }
-
+      gain = @class_gain(chosen, prices, start, end, edit known)
       visit(start, end, prices, Score { ..@class_score(chosen, prices, start, end), gain })
     }
   }
@@ -180,18 +173,42 @@ fn Strips.class_score(self, chosen: [Size], prices: [Int?], start: Size, end: Si
   score
 }
 
-// The gain over the rivals adds up in the same way, but a strip at a time.
-fn Strips.class_gain(self, chosen: [Size], prices: [Int?], start: Size, end: Size) -> i128 {
+// What a length gains between two edges, if it's worth `offered` and the shorter ones `shorter`.
+data LengthGain {
+  shorter: i128 = 0,
+  offered: i128 = 0,
+  start: Size = 0,
+  end: Size = 0,
+  gain: i128 = 0,
+}
+
+// The gain over the rivals adds up in the same way, but a strip at a time. So `known` keeps each
+// length's latest, to carry on from. For each `start`, ask about the narrower classes first.
+fn Strips.class_gain(
+  self,
+  chosen: [Size],
+  prices: [Int?],
+  start: Size,
+  end: Size,
+  edit known: [LengthGain],
+) -> i128 {
   others = @rivals else return 0
-  var gain: i128 = 0, best_worth: i128 = 0
+  var gain: i128 = 0, shorter: i128 = 0
   for i, at in chosen {
     offered = worth(@candidates[at].class.ordered, prices[i] else continue)
-    if offered <= best_worth { continue }
-    for strip in start..end {
-      gain += others.gain(at, strip, offered) - others.gain(at, strip, best_worth)
+    if offered <= shorter { continue }
+    edit part = known[i]
+    if (part.shorter, part.offered, part.start) != (shorter, offered, start) {
+      part = LengthGain { shorter, offered, start, end: start }
     }
 
-    best_worth = offered
+    for strip in part.end..end {
+      part.gain += others.gain(at, strip, offered) - others.gain(at, strip, shorter)
+    }
+
+    part.end = end
+    gain += part.gain
+    shorter = offered
   }
 
   gain

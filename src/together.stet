@@ -27,7 +27,7 @@ pub fn choose(
   var grids = copy alone, total = market.total(grids, sample)
   loop {
     logs = market.contested_logs(grids, sample)
-    for at, edit proposal in proposals { proposal.renew(grids[at], logs[at], effort) }
+    proposals.parallel_each((at, edit proposal) => proposal.renew(grids[at], logs[at], effort))
 
     // Of equal gains, this finds the first.
     best = proposals.find_min_by(proposal => -proposal.gain) else break
