@@ -292,7 +292,7 @@ const ash_report = """
 
   """
 
-fn report_with(length_classes: Int, diameter_classes: Int, list: Str, more_logs: Str = "") -> Text {
+fn write_harvester(length_classes: Int, diameter_classes: Int) {
   limits = """
     length classes {length_classes}
     diameter classes {diameter_classes}
@@ -303,6 +303,10 @@ fn report_with(length_classes: Int, diameter_classes: Int, list: Str, more_logs:
     max diameter 60 cm
     """
   write_file("harvester", limits)
+}
+
+fn report_with(length_classes: Int, diameter_classes: Int, list: Str, more_logs: Str = "") -> Text {
+  write_harvester(length_classes, diameter_classes)
   write_file("ash", list)
   write_file("logs", "species,length_cm,top_mm\nSpruce,445,180\nSpruce,445,250\n{more_logs}")
   result = run_command("--machine harvester --logs logs --out grids ash")
@@ -363,4 +367,104 @@ test "grids that are chosen together get the model's cells, losses and logs" (re
     (grids, report) = runs[1]
     region.check_together(runs[0].0, grids, report)
   })
+}
+
+const reports = embed "reports/"
+
+// Each mill has a name, and the lines that follow the heading of its first product.
+fn check_report(
+  name: Str,
+  mills: [(Str, Str)],
+  sample: Str,
+  length_classes: Int = 1,
+  option: Str = "--together ",
+) {
+  expected = reports.first_where(file => file.0 == "{name}.txt") else panic("it's in reports/")
+  with_tool(() => {
+    write_harvester(length_classes, 1)
+    write_file("logs", "species,grade,length_cm,top_mm\n{sample}")
+    for (mill, lines) in mills {
+      write_file(mill, "mill {mill}\nprices per m3\ntrim 10 cm\nproduct Spruce, Saw\n{lines}")
+    }
+
+    lists = mills.map(mill => mill.0).join(" ")
+    expect run_command("{option}--machine harvester --logs logs --out grids {lists}")
+      == CommandResult { exit_code: 0, stdout: expected.1.utf8_lossy() }
+  })
+}
+
+const low_prices = "price 50 top from 15 cm under 30 cm\nprice 80 top from 30 cm under 50 cm"
+const high_prices = "price 55 top from 15 cm under 30 cm\nprice 85 top from 30 cm under 50 cm"
+const short_logs = "Spruce,,420,200\nSpruce,,420,400\n"
+const long_logs = "Spruce,,520,200\nSpruce,,520,400\n"
+
+test "a mill that's outbid for the thick logs takes the thin ones, but only with --together"
+    with scenarios {
+  (high, low) = ("lengths 4 m\n{high_prices}", "lengths 4 m\n{low_prices}")
+  mills = [("Birk", high[..]), ("Ash", low[..])]
+  match each(0..3) {
+    0 => check_report("outbid", mills, short_logs)
+    1 => check_report("outbid_alone", mills, short_logs, option: "")
+    else => check_report("no_logs", mills, "")
+  }
+}
+
+test "of two changes that gain the same, the first product's is made" with scenarios {
+  lines = "lengths 4 m\n{low_prices}"
+  check_report("tie", [("Cray", lines), ("Ash", lines)], short_logs)
+}
+
+test "one change can lead to another" with scenarios {
+  first = """
+    lengths 3 4 5 m
+    price 65 top from 25 cm under 30 cm
+    price 70 top from 30 cm under 40 cm
+    sample grades A
+    """
+  second = """
+    lengths 3 4 5 m
+    price 55 top from 20 cm under 25 cm
+    price 80 top from 25 cm under 40 cm
+    """
+  sample = """
+    Spruce,Saw,320,280
+    Spruce,,420,260
+    Spruce,A,420,220
+    Spruce,Saw,420,280
+    Spruce,,520,360
+    Spruce,,520,280
+    """
+  check_report("both_changed", [("Ash", first), ("Birk", second)], sample)
+}
+
+test "a preference costs only what no other mill makes up" with scenarios {
+  choosy = "lengths 3 4 5 m\n{low_prices}\nprefer 3 4 m"
+  rival = "lengths 5 m\nprice 85 top from 30 cm under 50 cm"
+  check_report("costly_preference", [("Ash", choosy), ("Birk", rival)], long_logs)
+}
+
+test "a preference costs nothing if another mill gets all the logs" with scenarios {
+  choosy = "lengths 4 5 m\n{low_prices}\nprefer 4 m"
+  rival = "lengths 5 m\nprice 85 top from 15 cm under 50 cm"
+  check_report("free_preference", [("Ash", choosy), ("Birk", rival)], long_logs)
+}
+
+test "tied logs go to the first product at the longer length, and unsold ones nowhere"
+    with scenarios {
+  first = """
+    lengths 4 5 m
+    price 40 top from 15 cm under 30 cm
+    premium 10 lengths 4 m
+    sample grades A
+    """
+  second = """
+    lengths 4 m
+    price 50 top from 15 cm under 70 cm
+    sample grades A, B
+    product Pine, Saw
+    lengths 4 m
+    price 60 top from 15 cm under 50 cm
+    """
+  sample = "Spruce,A,520,200\nSpruce,B,520,250\nSpruce,,420,650\nSpruce,A,420,100\nBirch,A,420,200"
+  check_report("tied_logs", [("Birk", first), ("Ash", second)], sample, length_classes: 2)
 }
