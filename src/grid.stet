@@ -58,6 +58,10 @@ pub type Grid {
     }
   }
 
+pub spec fn is_for(grid: Grid, order: Order, harvester: Machine) -> Bool {
+  identical(grid.order, order) and grid.machine == harvester
+}
+
 pub proof fn cell_is_bought(grid: Grid, row: Row, at: Size, top: Int) {
   require grid.rows.has(row)
   require at < grid.columns.size and grid.columns[at].from <= top < grid.columns[at].under

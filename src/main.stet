@@ -3,7 +3,7 @@
 import cli
 import io
 import system { Disk }
-import ./grid { Grid }
+import ./grid { Grid, is_for }
 import ./grid_file
 import ./lines { Mistake }
 import ./machine { Machine }
@@ -146,10 +146,6 @@ fn save(options: Options, text: Str) {
   }
 }
 
-spec fn is_for(grid: Grid, order: Order, harvester: Machine) -> Bool {
-  identical(grid.order, order) and grid.machine == harvester
-}
-
 // If the grids are chosen together, this also returns the ones that were chosen alone.
 fn make_plans(
   orders: [Order],
@@ -157,6 +153,9 @@ fn make_plans(
   sample: [Batch],
   is_together: Bool,
 ) -> (List<Plan>, List<Grid>?) {
+  claim result.0.size == orders.size
+  claim every at, plan in result.0 { is_for(plan.grid, orders[at], harvester) }
+
   if is_together {
     choice = together.choose(orders, harvester, sample)
     return (choice.plans, choice.alone)

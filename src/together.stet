@@ -1,6 +1,6 @@
 // Chooses the products' grids together, so that none spends its classes on logs that another gets.
 import ./diameters { Strips }
-import ./grid { Grid }
+import ./grid { Grid, is_for }
 import ./losses { best_offer }
 import ./machine { Machine }
 import ./market
@@ -22,10 +22,26 @@ pub fn choose(
   sample: [Batch],
   effort: Int = default_effort,
 ) -> Choice {
+  claim result.plans.size == orders.size and result.alone.size == orders.size
+  claim every at, plan in result.plans { is_for(plan.grid, orders[at], machine) }
+
+  // It never lowers the total, or any product's number of preferred lengths.
+  claim market.total(result.plans.map(plan => plan.grid), sample)
+    >= market.total(result.alone, sample)
+  claim every at, plan in result.plans {
+    preferred_lengths(plan.grid) >= preferred_lengths(result.alone[at])
+  }
+
   var proposals = orders.map(order => Proposal.alone(order, machine, sample, effort))
   alone = proposals.map(proposal => proposal.grid)
   var grids = copy alone, total = market.total(grids, sample)
   loop {
+    invariant grids.size == orders.size and proposals.size == orders.size
+    invariant every at, grid in grids { is_for(grid, orders[at], machine) }
+    invariant every at, proposal in proposals { is_for(proposal.grid, orders[at], machine) }
+    invariant total == market.total(grids, sample) and total >= market.total(alone, sample)
+    invariant every at, grid in grids { preferred_lengths(grid) >= preferred_lengths(alone[at]) }
+
     logs = market.contested_logs(grids, sample)
     proposals.parallel_each((at, edit proposal) => proposal.renew(grids[at], logs[at], effort))
 
@@ -49,6 +65,8 @@ pub fn choose(
 }
 
 fn Proposal.alone(order: Order, machine: Machine, sample: [Batch], effort: Int) -> Proposal {
+  claim is_for(result.grid, order, machine)
+
   strips = Strips.of(order, machine, past_logs.logs_for(sample, order))
   found = choose_grid(order, machine, strips, effort)
   Proposal { strips, grid: found.grid, is_exhaustive: found.is_exhaustive }
@@ -56,6 +74,9 @@ fn Proposal.alone(order: Order, machine: Machine, sample: [Batch], effort: Int) 
 
 // Finds the product's best grid with the others as they now stand.
 fn Proposal.renew(edit self, present: Grid, logs: [Contested], effort: Int) {
+  claim identical(@grid, old @grid) or is_for(@grid, present.order, present.machine)
+  claim preferred_lengths(@grid) >= preferred_lengths(present)
+
   rivals = @strips.rivals_for(logs)
 
   // Against the same offers, the search would find the same grid.
