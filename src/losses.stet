@@ -139,6 +139,16 @@ fn Account.best_sale(self, log: PastLog) -> (i128, Size, Size)? {
 // Counts a past log, and returns its values, or none if the mill wouldn't buy it. If the grids were
 // chosen together, `elsewhere` is the most that another pays for it, which no preference can lose.
 pub fn Account.add(edit self, log: PastLog, elsewhere: i128 = 0) -> Values? {
+  claim identical(@grid, old @grid)
+  claim (result?.in_grid else 0) == best_offer(@grid, log).value
+  claim if result is some(values) {
+    values.in_grid <= values.at_mill
+      and @preference_cost - old @preference_cost
+        <= max(values.at_mill, elsewhere) - max(values.in_grid, elsewhere)
+  } else {
+    @preference_cost == old @preference_cost
+  }
+
   (at_mill, length_at, band_at) = try @best_sale(log)
   values = Values { at_mill, in_grid: best_offer(@grid, log).value }
   if @without_preferences is some(other) {

@@ -13,8 +13,17 @@ pub fn Sale.elsewhere(self, product: Size) -> i128 {
   if @buyer == product { @runner_up } else { @offer.value }
 }
 
+// Each is a product, and none comes twice.
+pub spec fn are_takers(takers: [Size], grids: [Grid]) -> Bool {
+  every i, at in takers {
+    at < grids.size and every earlier in takers[..i] { earlier < at }
+  }
+}
+
 // Returns the products that take this species and grade.
 pub fn takers_of(grids: [Grid], batch: Batch) -> List<Size> {
+  claim are_takers(result, grids)
+
   var takers = List<Size>()
   for at, grid in grids {
     if batch.suits(grid.order) { takers.push(at) }
@@ -25,6 +34,17 @@ pub fn takers_of(grids: [Grid], batch: Batch) -> List<Size> {
 
 // A tie goes to the first of `takers`.
 pub fn sell(grids: [Grid], takers: [Size], log: PastLog) -> Sale {
+  claim every at in takers { best_offer(grids[at], log).value <= result.offer.value }
+  claim if result.buyer is some(at) {
+    takers.has(at) and result.offer == best_offer(grids[at], log) and result.offer.value > 0
+  } else {
+    result.offer.value == 0
+  }
+
+  claim every at in takers {
+    result.offer.value == max(best_offer(grids[at], log).value, result.elsewhere(at))
+  }
+
   var sale = Sale {}
   for at in takers {
     offer = best_offer(grids[at], log)
@@ -75,6 +95,13 @@ pub fn Delivery.add(edit self, other: Delivery) {
 }
 
 pub fn deliver(edit deliveries: [Delivery], log: PastLog, sale: Sale) {
+  // The log goes to one product at most.
+  claim deliveries.sum(each => each.logs)
+    == (old deliveries).sum(each => each.logs) + if sale.buyer is none { 0 } else { 1 }
+  claim deliveries.sum(each => each.value)
+    == (old deliveries).sum(each => each.value)
+      + if sale.buyer is none { 0 } else { sale.offer.value }
+
   buyer = sale.buyer else return
   Offer { ordered, value } = sale.offer
   deliveries[buyer].add(Delivery { logs: 1, volume: log.volume(ordered), value })
