@@ -60,6 +60,8 @@ pub fn sell(grids: [Grid], takers: [Size], log: PastLog) -> Sale {
 
 // Returns what the sample fetches, with each log counted once.
 pub fn total(grids: [Grid], sample: [Batch]) -> i128 {
+  claim terminates
+
   var value: i128 = 0
   for batch in sample {
     takers = takers_of(grids, batch)
@@ -71,6 +73,8 @@ pub fn total(grids: [Grid], sample: [Batch]) -> i128 {
 
 // Returns each product's past logs, with what the other grids pay for them.
 pub fn contested_logs(grids: [Grid], sample: [Batch]) -> List<List<Contested>> {
+  claim terminates
+
   var logs = List.filled(grids.size, List<Contested>())
   for batch in sample {
     takers = takers_of(grids, batch)

@@ -43,6 +43,8 @@ pub fn plan(order: Order, machine: Machine, logs: [PastLog], effort: Int = defau
 
 // Returns none if the order has no preferences.
 pub fn without_preferences(order: Order, machine: Machine, strips: Strips, effort: Int) -> Grid? {
+  claim terminates
+
   if order.preferred.is_empty() { return none }
   choose_grid(Order { ..order, preferred: [] }, machine, strips, effort).grid
 }
@@ -153,8 +155,19 @@ fn Search.best_of(edit self, selections: [List<Size>], take so_far: Layout = Lay
 fn Search.best_by_swapping(edit self) -> Layout {
   var best = Layout {}, has_improved = true
   while has_improved {
+    decreases (
+      Int.max_value() - best.preferred,
+      i128.max_value() - best.score.gain,
+      i128.max_value() - best.score.value,
+      i128.max_value() - best.score.coverage,
+      if has_improved { 1 } else { 0 },
+    )
+
+    spec before = best
     has_improved = false
     for at in 0..@strips.candidates.size {
+      invariant if has_improved { best.beats(before) } else { best == before }
+
       if best.lengths.has(at) { continue }
       layout = @best_of(@selections_with(best.lengths, at), best)
       if layout.beats(best) { (best, has_improved) = (layout, true) }

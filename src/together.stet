@@ -35,13 +35,18 @@ pub fn choose(
   var proposals = orders.map(order => Proposal.alone(order, machine, sample, effort))
   alone = proposals.map(proposal => proposal.grid)
   var grids = copy alone, total = market.total(grids, sample)
+  spec var rounds = 0
   loop {
+    // It always finishes, since the rounds are limited and each function that's called terminates.
+    // One `claim terminates` here couldn't cover a parallel loop that has guards.
+    invariant rounds <= total - market.total(alone, sample)
     invariant grids.size == orders.size and proposals.size == orders.size
     invariant every at, grid in grids { is_for(grid, orders[at], machine) }
     invariant every at, proposal in proposals { is_for(proposal.grid, orders[at], machine) }
     invariant total == market.total(grids, sample) and total >= market.total(alone, sample)
     invariant every at, grid in grids { preferred_lengths(grid) >= preferred_lengths(alone[at]) }
 
+    spec rounds += 1
     logs = market.contested_logs(grids, sample)
     proposals.parallel_each((at, edit proposal) => proposal.renew(grids[at], logs[at], effort))
 
@@ -65,6 +70,7 @@ pub fn choose(
 }
 
 fn Proposal.alone(order: Order, machine: Machine, sample: [Batch], effort: Int) -> Proposal {
+  claim terminates
   claim is_for(result.grid, order, machine)
 
   strips = Strips.of(order, machine, past_logs.logs_for(sample, order))
@@ -74,6 +80,7 @@ fn Proposal.alone(order: Order, machine: Machine, sample: [Batch], effort: Int) 
 
 // Finds the product's best grid with the others as they now stand.
 fn Proposal.renew(edit self, present: Grid, logs: [Contested], effort: Int) {
+  claim terminates
   claim identical(@grid, old @grid) or is_for(@grid, present.order, present.machine)
   claim preferred_lengths(@grid) >= preferred_lengths(present)
 
