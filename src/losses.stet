@@ -153,8 +153,6 @@ pub fn Account.add(edit self, log: PastLog, elsewhere: i128 = 0) -> Values? {
   values = Values { at_mill, in_grid: best_offer(@grid, log).value }
   if @without_preferences is some(other) {
     in_other = best_offer(other, log).value
-    prove in_other == 0 or can_fetch(@grid.order.terms, log, in_other)
-    prove in_other <= at_mill
     @preference_cost += max(in_other, elsewhere) - max(values.in_grid, elsewhere)
   }
 

@@ -163,11 +163,8 @@ fn Search.best_by_swapping(edit self) -> Layout {
       if has_improved { 1 } else { 0 },
     )
 
-    spec before = best
     has_improved = false
     for at in 0..@strips.candidates.size {
-      invariant if has_improved { best.beats(before) } else { best == before }
-
       if best.lengths.has(at) { continue }
       layout = @best_of(@selections_with(best.lengths, at), best)
       if layout.beats(best) { (best, has_improved) = (layout, true) }

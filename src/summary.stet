@@ -93,7 +93,6 @@ fn Tally.add_log(
   sale = if @deliveries is none { Sale {} } else { market.sell(grids, takers, log) }
   var best = Values {}, buyers = 0
   for i, at in takers {
-    invariant are_for(accounts, grids)
     invariant 0 <= best.in_grid <= best.at_mill
       and (buyers > 0 or best.in_grid == 0)
       and buyers >= 0

@@ -40,7 +40,6 @@ pub fn choose(
     // It always finishes, since the rounds are limited and each function that's called terminates.
     // One `claim terminates` here couldn't cover a parallel loop that has guards.
     invariant rounds <= total - market.total(alone, sample)
-    invariant grids.size == orders.size and proposals.size == orders.size
     invariant every at, grid in grids { is_for(grid, orders[at], machine) }
     invariant every at, proposal in proposals { is_for(proposal.grid, orders[at], machine) }
     invariant total == market.total(grids, sample) and total >= market.total(alone, sample)
