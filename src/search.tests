@@ -192,3 +192,17 @@ test "against rivals, no grid that the model tries is better" (region: Region) {
     }
   }
 }
+
+test "of the classes that keep a preferred length, the total decides before the grid's own value" {
+  prices = [rule(70, 10, 20, [430]), rule(70, 25, 30), rule(70, 35, 40)]
+  order = Order { ..order_of(Terms { ..sawlogs(), prices }), preferred: [cm(490)] }
+  thick = log(445, 38)
+  var logs = [18, 18, 18, 26].map(top => Contested { log: log(445, top), elsewhere: 0 })
+  logs.push(Contested { log: thick, elsewhere: thick.volume(cm(430)) * 80 * one })
+
+  machine = Machine { ..harvester(), diameter_classes: 1 }
+  var strips = Strips.of(order, machine, logs.map(each => each.log))
+  expect edges_of(choose_grid(order, machine, strips, default_effort).grid) == [350, 400]
+  strips.rivals = strips.rivals_for(logs)
+  expect edges_of(choose_grid(order, machine, strips, default_effort).grid) == [250, 300]
+}
