@@ -90,8 +90,9 @@ fn possible_edges(terms: Terms, machine: Machine, classes: [LengthClass]) -> Lis
 fn area_below(edges: [Distance], class: LengthClass, logs: [PastLog]) -> List<Int> {
   var areas = List.filled(edges.size, 0)
   for log in logs {
+    if log.length < class.cut { continue }
     above = edges.partition_point(edge => edge <= log.top)
-    if log.length >= class.cut and above < edges.size { areas[above] += log.area() }
+    if above < edges.size { areas[above] += log.area() }
   }
 
   for i in 1..areas.size { areas[i] += areas[i - 1] }
