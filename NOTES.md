@@ -1,11 +1,12 @@
 # Notes
 
 ## Open questions
-None.
+- What should a crew trim below a mill's least trim do? The ticket puts it in place of the price list's, but the mill would refuse those logs or scale them shorter, against rules 1, 2 and 4. For now that product is cut with the mill's least trim, which shows in its cutting lengths and gets no note. Its lengths could be left out instead.
+- Should a length keep its class if the crew's trim makes it hold the next ordered length? For now it's left out and reported, as when rounding does that. So a product with lengths every 5 cm and 10 cm of trim keeps only its longest with a crew trim of 15 cm.
 
 ## Rules that must always hold
 1. A cell is enabled only if every log in its size range meets the mill's size limits.
-2. A cutting length is never below the ordered length plus trim.
+2. A cutting length is never below the ordered length plus the mill's least trim, nor plus the crew's trim if there is one.
 3. Classes never overlap.
 4. No cell promises more than the mill would pay.
 5. A grid never has more classes, or finer ones, than the harvester accepts.
@@ -15,6 +16,8 @@ None.
 9. An ordinary file is never replaced unless it was empty or began with the grids' header.
 10. Choosing together never lowers the total, which is the exact "In grid" value of "Each log once", or any product's number of preferred lengths. It always finishes.
 11. A log goes to one product at most, and the exact values in "Where the logs go" add up to the total.
+12. A `crew trim` line never changes what the past logs are worth at the mill's prices. Without one, the grids and the report go by the price lists' trim alone.
+13. The CSV and the report give the same cutting lengths.
 
 ## Other rules
 - The grids are saved as CSV, for no one make of harvester, and are shown in the report for keying in.
@@ -33,9 +36,10 @@ None.
 - Without `--together`, the cost of a product's preferences is what its past logs fetch in the grid that it would get with no `prefer` lines, less what they fetch in its own. With it or without, the exact cost is rounded as other money is, and is noted if that gives 0.01 or more, after any "The mill prefers" note and before the others.
 - If either of those two searches is cut short, the cost uses the grid that it finds. The report never warns about the search without preferences.
 - A preference's cost is exact, even if that makes a product with hundreds of lengths take more than twice as long.
-- A mill scales a log as the longest ordered length that it holds with trim. If a cutting window reaches the next ordered length, the cell gets the lower of the prices.
+- With a `crew trim` line, even of 0, every product's logs that are just too short are put down to "a cutting length with the crew's trim", even where the mill's least trim or the length step set that length.
+- A mill scales a log as the longest ordered length that it holds with the mill's least trim, whatever the crew's. If a cutting window reaches the next ordered length, the cell gets the lower of the prices.
 - A premium for one length that's lost because the cutting window reaches the next is listed by its sizes and prices, and not by its line.
-- A length whose cutting window would overshoot the mill's most trim gets no class. Nor does one whose cutting length rounds up to hold a longer ordered length, even if it's preferred, since no log would be scaled as it.
+- A length whose cutting window would overshoot the mill's most trim gets no class. Nor does one whose cutting length rounds up to hold a longer ordered length, even if it's preferred, since no log would be scaled as it. Both rules apply, with the same reasons in the report, where the crew's trim is the cause.
 - A size whose price comes to nothing after deductions has no enabled cell, and is listed as left out. A cell whose price only rounds down to 0 stays enabled.
 - Diameter classes follow each other with no gaps, and a boundary is only put at a step next to one of the mill's limits, or at the harvester's own.
 - Of the grids that it tries, the search takes the one with most preferred lengths, then most value on the sample, then the widest and best paid cells, then fewest diameter classes. A length with no enabled cell is dropped.
