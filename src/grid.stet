@@ -21,15 +21,13 @@ pub type Grid {
   pub readonly columns: List<DiameterClass>,
   pub readonly rows: List<Row>,
 }
-  // A cutting length is never below the ordered length plus trim.
+  // A cutting length is never below the ordered length plus the mill's trim.
   claim every row in @rows {
     @order.terms.lengths.has(row.class.ordered)
       and row.class.cut >= row.class.ordered + @order.terms.min_trim
   }
-  // It's rounded up by less than one of the harvester's steps.
-  claim every row in @rows {
-    row.class.cut - @machine.length_step < row.class.ordered + @order.terms.min_trim
-  }
+  // It holds the crew's trim too, and is rounded up by less than one of the harvester's steps.
+  claim every row in @rows { is_shortest_cut(@order.terms, @machine, row.class) }
   // A log that comes out at its cutting length is sold as the row's ordered length.
   claim every row in @rows { scales_as(@order.terms, row.class.cut, row.class.ordered) }
   // The mill accepts every log in an enabled cell, and pays at least the cell's price.
@@ -73,6 +71,17 @@ spec fn can_cut(machine: Machine, class: LengthClass) -> Bool {
   class.cut % machine.length_step == 0
     and class.cut <= machine.max_length
     and class.under == class.cut + machine.window
+}
+
+// The cutting length has all the trim that's asked for, and one that's a step shorter wouldn't.
+spec fn is_shortest_cut(terms: Terms, machine: Machine, class: LengthClass) -> Bool {
+  trim = class.cut - class.ordered
+  is_enough_trim(terms, machine, trim)
+    and not is_enough_trim(terms, machine, trim - machine.length_step)
+}
+
+spec fn is_enough_trim(terms: Terms, machine: Machine, trim: Int) -> Bool {
+  trim >= terms.min_trim and if machine.crew_trim is some(wanted) { trim >= wanted }
 }
 
 spec fn can_measure(machine: Machine, class: DiameterClass) -> Bool {
@@ -134,16 +143,20 @@ spec fn has_right_trim(terms: Terms, class: LengthClass) -> Bool {
 
 pub type Uncuttable = not_ordered | too_long | too_much_trim | rounds_to_longer
 
-// Adds the trim to an ordered length, and rounds up to the harvester's step.
+// Adds the crew's trim, or else the mill's, to an ordered length, and rounds up to the harvester's
+// step.
 pub fn length_class(terms: Terms, machine: Machine, ordered: Distance) -> LengthClass {
   claim if succeeds { result.ordered == ordered }
   claim if succeeds { has_right_trim(terms, result) and can_cut(machine, result) }
 
   // No more wood is given away than the step makes necessary.
-  claim if succeeds { result.cut - machine.length_step < ordered + terms.min_trim }
+  claim if succeeds { is_shortest_cut(terms, machine, result) }
 
   if not terms.lengths.has(ordered) { fail Uncuttable.not_ordered }
-  cut = (ordered + terms.min_trim).round_up(machine.length_step)
+
+  // With less than its own least trim, the mill wouldn't take the log as this length.
+  trim = max(machine.crew_trim else terms.min_trim, terms.min_trim)
+  cut = (ordered + trim).round_up(machine.length_step)
   if cut > machine.max_length { fail Uncuttable.too_long }
   under = cut + machine.window
   if terms.max_trim is some(most) and under - 1 > ordered + most { fail Uncuttable.too_much_trim }

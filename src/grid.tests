@@ -31,6 +31,30 @@ test "a length is refused if the harvester can't cut it within the mill's trim" 
   ) fails :too_long
 }
 
+fn crew(trim: Int) -> Machine { Machine { ..harvester(), crew_trim: cm(trim) } }
+
+test "the crew's trim takes the place of the mill's, and is rounded up" {
+  expect length_class(sawlogs(), crew(15), cm(430))
+    == LengthClass { ordered: cm(430), cut: cm(445), under: cm(449) }
+  expect length_class(sawlogs(), Machine { ..crew(16), length_step: cm(5) }, cm(430)).cut == cm(450)
+}
+
+test "a mill that needs more trim than the crew's still gets it" {
+  expect length_class(sawlogs(), crew(each(0, 9, 10)), cm(430)).cut == cm(440)
+}
+
+test "the crew's trim can take a length past the harvester's limit or the mill's" {
+  expect length_class(sawlogs(), crew(160), cm(490)).cut == cm(650)
+  expect length_class(sawlogs(), crew(each(161, 10_000)), cm(490)) fails :too_long
+
+  strict = Terms { ..sawlogs(), max_trim: cm(20) }
+  expect length_class(strict, crew(16), cm(430)).under == cm(450)
+  expect length_class(strict, crew(17), cm(430)) fails :too_much_trim
+
+  expect length_class(sawlogs(), crew(69), cm(430)).cut == cm(499)
+  expect length_class(sawlogs(), crew(70), cm(430)) fails :rounds_to_longer
+}
+
 test "a cell has the lowest price in it, even one in the middle" {
   expect price(sawlogs(), 490, 30, 40) == 68 * one
   expect price(sawlogs(), 490, 30, 41) == 60 * one
@@ -59,6 +83,18 @@ test "a log that runs on to the next ordered length may get that one's lower pri
 
   expect price(terms, 430, 16, 50) == 50 * one
   expect price(terms, 433, 16, 50) == 50 * one
+}
+
+test "the mill scales by its own trim, so the crew's can bring a cheaper length into the window" {
+  terms = Terms {
+    lengths: [cm(430), cm(440)],
+    min_trim: cm(10),
+    prices: [rule(60, 16, 50, [430]), rule(50, 16, 50, [440])],
+  }
+
+  (trim, paid) = each((16, 60), (17, 50))
+  class = length_class(terms, crew(trim), cm(430))
+  expect cell_price(terms, crew(trim), class, column(16, 50)) == paid * one
 }
 
 test "a grid prices each of its cells" {

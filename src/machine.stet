@@ -19,6 +19,7 @@ pub data Machine {
   max_diameter: Distance,
   price_step: PriceStep,
   taper: Taper?,
+  crew_trim: Distance?,  // The crew cuts every product with this, unless its mill needs more.
 }
 
 const cent = one / 100
@@ -27,7 +28,7 @@ pub fn parse(text: Str) -> Machine {
   var length_classes: ClassCount? = none, diameter_classes: ClassCount? = none
   var length_step: Step? = none, diameter_step: Step? = none, window: Step? = none
   var max_length: Step? = none, max_diameter: Step? = none
-  var price_step: PriceStep? = none, taper: Taper? = none
+  var price_step: PriceStep? = none, taper: Taper? = none, crew_trim: Distance? = none
   var settings = lines.split(text)
   for edit line in settings {
     if line.accept("length classes") {
@@ -48,6 +49,8 @@ pub fn parse(text: Str) -> Machine {
       line.set(edit price_step, read_price_step(edit line))
     } else if line.accept("taper") {
       line.set(edit taper, read_taper(edit line))
+    } else if line.accept("crew trim") {
+      line.set(edit crew_trim, line.read_distance())
     } else {
       fail line.mistake("'{line.text}' isn't one of a harvester's settings")
     }
@@ -65,6 +68,7 @@ pub fn parse(text: Str) -> Machine {
     max_diameter: max_diameter else fail missing("max diameter 65 cm"),
     price_step: price_step else cent,
     taper,
+    crew_trim,
   }
 }
 

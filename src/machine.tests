@@ -22,6 +22,7 @@ test "a harvester's file is read in any units" {
     max_diameter: 65 * centimetre,
     price_step: 100,
     taper: none,
+    crew_trim: none,
   }
 }
 
@@ -34,16 +35,31 @@ test "a taper rounds up" {
   expect parse(required + "taper 1 in per 8 ft").taper == 10_417
 }
 
-table Bad  | line: Str            | message: Str {
-  repeated | "length step 2 cm"   | "this was already set on an earlier line"
-  unknown  | "colour red"         | "'colour red' isn't one of a harvester's settings"
-  no_unit  | "taper 12"           | "expected a unit (mm, cm, m, in or ft) at the end of the line"
-  extra    | "price step 1 EUR"   | "expected the end of the line, but found 'EUR'"
-  free     | "price step 0"       | "the price step has to be above 0"
-  no_step  | "length step 0 cm"   | "this size has to be above 0"
-  huge     | "max length 101 m"   | "a size can't be over 100 m"
-  steep    | "taper 2 m per m"    | "a taper can't be more than 1 m per m"
-  fraction | "length classes 2.5" | "the number of classes has to be a whole number from 1 to 100"
+test "the crew's trim is one size in any unit, and may be 0" {
+  size = each("15.24 cm", "152.4 mm", "0.1524 m", "6 in", "0.5 ft")
+  expect parse("{required}crew trim {size}").crew_trim == 152_400_000
+  expect parse(required + "crew trim 0 cm").crew_trim == 0
+}
+
+test "a second crew trim is refused, even after one of 0" {
+  expect parse("{required}crew trim {each(0, 15)} cm\ncrew trim 15 cm") fails Mistake {
+    line: 9,
+    message: "this was already set on an earlier line",
+  }
+}
+
+table Bad  | line: Str              | message: Str {
+  repeated | "length step 2 cm"     | "this was already set on an earlier line"
+  unknown  | "colour red"           | "'colour red' isn't one of a harvester's settings"
+  no_unit  | "taper 12"             | "expected a unit (mm, cm, m, in or ft) at the end of the line"
+  extra    | "price step 1 EUR"     | "expected the end of the line, but found 'EUR'"
+  free     | "price step 0"         | "the price step has to be above 0"
+  no_step  | "length step 0 cm"     | "this size has to be above 0"
+  huge     | "max length 101 m"     | "a size can't be over 100 m"
+  steep    | "taper 2 m per m"      | "a taper can't be more than 1 m per m"
+  fraction | "length classes 2.5"   | "the number of classes has to be a whole number from 1 to 100"
+  range    | "crew trim 5 to 9 cm"  | "expected a unit (mm, cm, m, in or ft), but found 'to'"
+  two_ends | "crew trim 0 m to 1 m" | "expected the end of the line, but found 'to'"
 }
 
 test "a mistake is reported with its line" {

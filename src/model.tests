@@ -43,6 +43,7 @@ pub data World {
   diameter_step: Few,
   window: Small,
   price_step: PriceStep,
+  crew_trim: Mark?,
   load: Load,
   trim: Mark,
   spare_trim: Mark?,
@@ -99,10 +100,12 @@ pub fn World.with_machine_of(self, other: World) -> World {
     diameter_step: other.diameter_step,
     window: other.window,
     price_step: other.price_step,
+    crew_trim: other.crew_trim,
   }
 }
 
 pub fn World.machine_text(self) -> Text {
+  crew_line: Text = if @crew_trim is some(trim) { "crew trim {trim} mm" } else { "" }
   """
     length classes {@length_classes}
     diameter classes {@diameter_classes}
@@ -113,6 +116,7 @@ pub fn World.machine_text(self) -> Text {
     max diameter 22 mm
     price step {@price_step.size / 10_000}.{(@price_step.size % 10_000).zero_pad(4)}
     taper 10 mm per m
+    {crew_line}
     """
 }
 
@@ -231,11 +235,17 @@ pub fn World.cuts(self) -> List<Cut> {
   })
 }
 
+// The crew's trim takes the place of the mill's, but no cut is too short for the mill.
+pub fn World.cutting_length(self, ordered: Int) -> Int {
+  var length = ordered + (@crew_trim else @trim)
+  while length % @length_step != 0 or length < ordered + @trim { length += 1 }
+  length
+}
+
 pub fn World.cuts_within_limits(self) -> List<Cut> {
   var cuts = List<Cut>()
   for ordered in all_lengths {
-    var from = ordered + @trim
-    while from % @length_step != 0 { from += 1 }
+    from = @cutting_length(ordered)
     fits = if @spare_trim is some(spare) { from + @window <= ordered + @trim + spare } else { true }
     if fits and from <= 410 { cuts.push(Cut { ordered, from, under: from + @window }) }
   }

@@ -130,9 +130,7 @@ fn verdict(world: World, saved: Saved, ordered: Int, top: Int) -> Verdict? {
   if not world.accepts(ordered, top) { return none }
   price = world.price(ordered, top) else return :left_out("the mill may pay nothing for it")
   cut = world.cuts().first_where(each => each.ordered == ordered) else {
-    if ordered + world.trim > 410 - 410 % world.length_step {
-      return :left_out("longer than the harvester cuts")
-    }
+    if world.cutting_length(ordered) > 410 { return :left_out("longer than the harvester cuts") }
 
     if world.cuts_within_limits().any(each => each.ordered == ordered) {
       return :left_out("its cut would round up to a longer ordered length")

@@ -19,6 +19,7 @@ pub fn harvester() -> Machine {
     max_diameter: cm(60),
     price_step: one,
     taper: none,
+    crew_trim: none,
   }
 }
 
