@@ -371,6 +371,11 @@ test "grids that are chosen together get the model's cells, losses and logs" (re
 
 const reports = embed "reports/"
 
+fn success(report_name: Str) -> CommandResult {
+  report = reports.first_where(file => file.0 == "{report_name}.txt") else panic("it's in reports/")
+  CommandResult { exit_code: 0, stdout: report.1.utf8_lossy() }
+}
+
 // Each mill has a name, and the lines that follow the heading of its first product.
 fn check_report(
   name: Str,
@@ -379,7 +384,6 @@ fn check_report(
   length_classes: Int = 1,
   option: Str = "--together ",
 ) {
-  expected = reports.first_where(file => file.0 == "{name}.txt") else panic("it's in reports/")
   with_tool(() => {
     write_harvester(length_classes, 1)
     write_file("logs", "species,grade,length_cm,top_mm\n{sample}")
@@ -389,7 +393,7 @@ fn check_report(
 
     lists = mills.map(mill => mill.0).join(" ")
     expect run_command("{option}--machine harvester --logs logs --out grids {lists}")
-      == CommandResult { exit_code: 0, stdout: expected.1.utf8_lossy() }
+      == success(name)
   })
 }
 
@@ -467,4 +471,119 @@ test "tied logs go to the first product at the longer length, and unsold ones no
     """
   sample = "Spruce,A,520,200\nSpruce,B,520,250\nSpruce,,420,650\nSpruce,A,420,100\nBirch,A,420,200"
   check_report("tied_logs", [("Birk", first), ("Ash", second)], sample, length_classes: 2)
+}
+
+fn crew(trim: Str, length_classes: Int = 2, length_step: Str = "1 cm") -> Text {
+  """
+    length classes {length_classes}
+    diameter classes 2
+    length step {length_step}
+    diameter step 1 cm
+    cutting window 4 cm
+    max length 6.2 m
+    max diameter 60 cm
+    crew trim {trim}
+    """
+}
+
+fn spruce_list(mill: Str, lengths: Str, trim: Str = "10 cm", price: Int = 60) -> Text {
+  """
+    mill {mill}
+    prices per m3
+    product Spruce, Saw
+    lengths {lengths}
+    trim {trim}
+    price {price} top from 20 cm under 40 cm
+    """
+}
+
+// Each log has a length in centimetres, and a top in millimetres.
+fn cut_spruce(limits: Str, lists: [Text], sample: [(Int, Int)], option: Str = "") -> CommandResult {
+  write_file("harvester", limits)
+  rows = sample.map(((length, top)) => "Spruce,{length},{top}\n")
+  write_file("logs", "species,length_cm,top_mm\n{rows.join("")}")
+  var command = "{option}--machine harvester --logs logs --out grids"
+  for at, list in lists {
+    write_file("mill{at}", list)
+    command += " mill{at}"
+  }
+
+  run_command(command)
+}
+
+test "the crew's trim is in the CSV's cutting lengths and the report's" with scenarios {
+  with_tool(() => {
+    lists = [spruce_list("Ash", "4 5 m", trim: "10 to 25 cm")]
+    expect cut_spruce(crew("15 cm"), lists, [(420, 200), (515, 300)]) == success("crew_trim")
+    expect read_file("grids") == """
+      {header}
+      Ash,Spruce,Saw,400,415,419,200,400,yes,60.00
+      Ash,Spruce,Saw,500,515,519,200,400,yes,60.00
+
+      """
+  })
+}
+
+test "logs that hold the mill's trim but not the crew's are lost to rounding" with scenarios {
+  with_tool(() => {
+    sample = [(415, 200), (414, 200), (310, 300), (309, 300)]
+    expect cut_spruce(crew("150 mm"), [spruce_list("Ash", "3 4 m")], sample)
+      == success("crew_short_logs")
+  })
+}
+
+test "every product gets the crew's trim, rounded up to the step" with scenarios {
+  with_tool(() => {
+    lists = [spruce_list("Ash", "4 5 m"), spruce_list("Birk", "3 m", trim: "0 cm", price: 40)]
+    sample = [(420, 200), (519, 300), (320, 300)]
+    expect cut_spruce(crew("6 in", length_step: "5 cm"), lists, sample) == success("crew_rounded")
+  })
+}
+
+test "lengths are chosen for the logs that hold the crew's trim" with scenarios {
+  with_tool(() => {
+    lists = [spruce_list("Ash", "3 4 m")]
+    expect cut_spruce(crew("15 cm", length_classes: 1), lists, [(412, 300), (420, 200)])
+      == success("crew_shorter_length")
+  })
+}
+
+test "a length that the crew's trim makes too long for the harvester is left out" with scenarios {
+  with_tool(() => {
+    expect cut_spruce(crew("21 cm"), [spruce_list("Ash", "5 6 m")], [(630, 300), (521, 200)])
+      == success("crew_too_long")
+  })
+}
+
+test "grids that are chosen together go by the crew's trim" with scenarios {
+  with_tool(() => {
+    lists = [spruce_list("Ash", "3 5 m", trim: "5 cm"), spruce_list("Birk", "5 m", price: 80)]
+    sample = [(515, 380), (512, 200), (315, 200)]
+    expect cut_spruce(crew("0.15 m", length_classes: 1), lists, sample, option: "--together ")
+      == success("crew_together")
+  })
+}
+
+test "a second crew trim, or a range, is refused with its line" with scenarios {
+  with_tool(() => {
+    lists = [spruce_list("Ash", "4 5 m")]
+    expect cut_spruce(crew("15 cm") + "\ncrew trim 20 cm", lists, [(420, 200)])
+      == refusal(1, "harvester:9: this was already set on an earlier line")
+    expect cut_spruce(crew("15 to 20 cm"), lists, [(420, 200)])
+      == refusal(1, "harvester:8: expected a unit (mm, cm, m, in or ft), but found 'to'")
+    expect read_file("grids") == old_grids
+  })
+}
+
+test "only a mill that needs more than the crew's trim is cut with its own" with scenarios {
+  with_tool(() => {
+    lists = [spruce_list("Ash", "4 m"), spruce_list("Birk", "4 m", trim: "20 cm")]
+    expect cut_spruce(crew("15 cm"), lists, [(417, 200)], each("", "--together ")).exit_code == 0
+    expect read_file("grids") == """
+      {header}
+      Ash,Spruce,Saw,400,415,419,200,400,yes,60.00
+      Birk,Spruce,Saw,400,420,424,200,400,yes,60.00
+
+      """
+  })
 }

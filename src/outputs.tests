@@ -12,6 +12,7 @@ pub fn check(world: World, names: [Text], grids: Str, report: Str) -> Saved {
   part = part_about(names, report)
   check_shown_grid(world, saved, part)
   check_losses(world, saved, part)
+  check_short_logs(world, saved, part)
   expect section(part, "Judge by eye") == world.by_eye().map(item => "- {item}")
 
   dropped = world.preferred().filter(length => not saved.cuts.any(cut => cut.ordered == length))
@@ -269,4 +270,24 @@ fn check_losses(world: World, saved: Saved, part: Str) {
   expect read_number(words[0], 0) == bought
   expect [3, 8, 12].map(at => i128(read_number(words[at], 2)))
     == [at_mill, in_grid, at_mill - in_grid].map(cents)
+}
+
+// A stem is just too short if the size that the mill pays most for has a cell, whose cutting length
+// the stem doesn't hold.
+fn check_short_logs(world: World, saved: Saved, part: Str) {
+  var losses = List<i128>()
+  for stem in world.stems {
+    (at_mill, ordered) = world.best_sale(stem) else continue
+    if verdict(world, saved, ordered, stem.real_top()) is some(:left_out(_)) { continue }
+    loss = at_mill - World { ..world, stems: [stem] }.value(saved.cuts, saved.edges)
+    if stem.real_length() < world.cutting_length(ordered) and loss > 0 { losses.push(loss) }
+  }
+
+  items = section(part, "Lost to rounding").filter(item => item.contains("just too short"))
+  expect items.size == if losses.is_empty() { 0 } else { 1 }
+  item = items.first() else return
+  words = item.words().list()
+  expect read_number(words[1], 2) == cents(losses.sum()) and read_number(words[3], 0) == losses.size
+  cause = if world.crew_trim is none { "that was rounded up" } else { "with the crew's trim" }
+  expect item.ends_with(" just too short for a cutting length {cause}")
 }

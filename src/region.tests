@@ -135,6 +135,7 @@ pub fn Region.check_together(self, alone: [Saved], grids: [Saved], report: Str) 
 
   once =
     report.lines().first_where(line => line.starts_with("Each log once")) else panic("it's there")
+  expect read_number(columns(once)[2], 2) == cents(@mill_value())
   expect read_number(columns(once)[3], 2) == cents(@total(grids))
   gain = rows[5][0].trim_prefix("Choosing the grids together gains ").trim_suffix(".")
   expect read_number(gain, 2) == cents(@total(grids) - @total(alone))

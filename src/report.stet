@@ -162,9 +162,9 @@ fn lengths_text(order: Order, lengths: [Distance]) -> Text {
 fn rounding(account: Account) -> List<Text> {
   var items = List<Text>()
   if account.rounded_cuts.logs > 0 {
-    items.push(
-      "{loss_text(account.rounded_cuts)} just too short for a cutting length that was rounded up"
-    )
+    has_crew_trim = account.grid.machine.crew_trim is not none
+    cause = if has_crew_trim { "with the crew's trim" } else { "that was rounded up" }
+    items.push("{loss_text(account.rounded_cuts)} just too short for a cutting length {cause}")
   }
 
   if account.rounded_prices.logs > 0 {
