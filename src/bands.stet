@@ -88,10 +88,20 @@ spec fn has_prices_under(bands: [Band], terms: Terms, ordered: Int, limit: Int) 
   }
 }
 
+// The mill pays each band's price for every top in it.
+pub spec fn has_only_paid_prices(bands: [Band], terms: Terms, ordered: Int) -> Bool {
+  every each in bands {
+    each.mill_price == 0 or every top in each.from..each.under {
+      each.mill_price > 0 and terms.buys(ordered, top, each.mill_price)
+    }
+  }
+}
+
 // Returns the bands of an ordered length, from thin to thick.
 pub fn of_length(grid: Grid, ordered: Distance) -> List<Band> {
   claim shows_every_loss(result, grid, ordered)
   claim has_every_price(result, grid.order.terms, ordered)
+  claim has_only_paid_prices(result, grid.order.terms, ordered)
   claim every each in result { each.from < each.under }
 
   terms = grid.order.terms
@@ -112,6 +122,7 @@ pub fn of_length(grid: Grid, ordered: Distance) -> List<Band> {
     }
 
     invariant has_prices_under(bands, terms, ordered, min(from, no_upper_limit))
+    invariant has_only_paid_prices(bands, terms, ordered)
 
     under = min(
       terms.next_change(from, limit),

@@ -1,5 +1,5 @@
 // Values the past logs at the mill's prices and at the grid's, and says where the difference went.
-import ./bands { Band, Fate, has_every_price, is_lost, shows_every_loss }
+import ./bands { Band, Fate, has_every_price, has_only_paid_prices, is_lost, shows_every_loss }
 import ./grid { Grid, cell_is_bought }
 import ./order { Terms, no_upper_limit }
 import ./past_logs { PastLog, worth }
@@ -42,6 +42,7 @@ pub type Account {
   }
   claim every length in @lengths {
     has_every_price(length.bands, @grid.order.terms, length.ordered)
+      and has_only_paid_prices(length.bands, @grid.order.terms, length.ordered)
   }
   claim if @without_preferences is some(other) { identical(other.order.terms, @grid.order.terms) }
   // The preferences never cost more than the product loses.
@@ -85,6 +86,14 @@ spec fn can_fetch_as(terms: Terms, ordered: Distance, log: PastLog, value: Int) 
   }
 }
 
+// This is the most that the mill would pay for the log. Only one value fits, and it depends on the
+// mill's terms alone, so neither the grid nor the crew's trim can change it.
+spec fn is_value_at_mill(terms: Terms, log: PastLog, most: Int) -> Bool {
+  (most == 0 or (most > 0 and can_fetch(terms, log, most))) and every value: i128 {
+    if can_fetch(terms, log, value) { value <= most }
+  }
+}
+
 // What a grid pays for a log that's cut back to this length.
 pub data Offer { ordered: Distance = 0, value: i128 = 0 }
 
@@ -110,16 +119,13 @@ pub fn best_offer(grid: Grid, log: PastLog) -> Offer {
 
 // Returns the most that the mill pays for a log, and the positions of that length and band.
 fn Account.best_sale(self, log: PastLog) -> (i128, Size, Size)? {
-  claim if result is some(sale) {
-    sale.0 >= 0 and every value: i128 {
-      if can_fetch(@grid.order.terms, log, value) { value <= sale.0 }
-    }
-  }
+  claim is_value_at_mill(@grid.order.terms, log, if result is some(sale) { sale.0 } else { 0 })
 
   var most: i128 = 0, best: (Size, Size)? = none
   area = log.area()
   for i, length in @lengths {
     invariant most >= 0 and (most == 0 or best is not none)
+    invariant most == 0 or can_fetch(@grid.order.terms, log, most)
     invariant every done in @lengths[..i] {
       every value: i128 {
         if can_fetch_as(@grid.order.terms, done.ordered, log, value) { value <= most }
@@ -140,6 +146,7 @@ fn Account.best_sale(self, log: PastLog) -> (i128, Size, Size)? {
 // chosen together, `elsewhere` is the most that another pays for it, which no preference can lose.
 pub fn Account.add(edit self, log: PastLog, elsewhere: i128 = 0) -> Values? {
   claim identical(@grid, old @grid)
+  claim is_value_at_mill(@grid.order.terms, log, result?.at_mill else 0)
   claim (result?.in_grid else 0) == best_offer(@grid, log).value
   claim if result is some(values) {
     values.in_grid <= values.at_mill
