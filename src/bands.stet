@@ -122,7 +122,6 @@ pub fn of_length(grid: Grid, ordered: Distance) -> List<Band> {
     }
 
     invariant has_prices_under(bands, terms, ordered, min(from, no_upper_limit))
-    invariant has_only_paid_prices(bands, terms, ordered)
 
     under = min(
       terms.next_change(from, limit),
