@@ -587,3 +587,43 @@ test "only a mill that needs more than the crew's trim is cut with its own" with
       """
   })
 }
+
+test "a crew trim that holds the next ordered length takes no length away" with scenarios {
+  with_tool(() => {
+    lists = [spruce_list("Ash", "3 to 5.5 m by 10 cm", trim: "5 cm")]
+    limits = crew("15 cm", length_classes: 26)
+    result = cut_spruce(limits, lists, [(315, 200)], each("", "--together "))
+    expect result.exit_code == 0 and not result.stdout.contains("left out")
+    rows = List
+      .filled_by(26, i => 300 + 10 * i)
+      .map(length => "Ash,Spruce,Saw,{length},{length + 15},{length + 19},200,400,yes,60.00\n")
+    expect read_file("grids") == "{header}\n{rows.join("")}"
+  })
+}
+
+const close_lengths = """
+  mill Ash
+  prices per m3
+  product Spruce, Saw
+  lengths 4 4.1 4.2 m
+  trim 5 cm
+  price 60 top from 20 cm under 40 cm lengths 4 m
+  price 50 top from 20 cm under 30 cm lengths 4.1 m
+  price 70 top from 20 cm under 40 cm lengths 4.2 m
+  """
+
+test "a cell suits every length that the mill may scale its logs as" with scenarios {
+  with_tool(() => {
+    sample = [(435, 250), (425, 200), (415, 200), (415, 300)]
+    expect cut_spruce(crew("15 cm", length_classes: 3), [close_lengths], sample)
+      == success("crew_longer_lengths")
+  })
+}
+
+test "rounding takes a length only if a longer one has the same cut" with scenarios {
+  with_tool(() => {
+    limits = crew("15 cm", length_classes: 3, length_step: "10 cm")
+    lists = [spruce_list("Ash", "4 4.05 4.1 m", trim: "5 cm")]
+    expect cut_spruce(limits, lists, [(430, 300), (420, 200)]) == success("crew_same_cut")
+  })
+}
