@@ -141,6 +141,14 @@ spec fn has_right_trim(terms: Terms, class: LengthClass) -> Bool {
     and (if terms.max_trim is some(most) { class.under - 1 <= class.ordered + most } else { true })
 }
 
+// No longer ordered length has the same cutting length.
+spec fn is_longest_for_its_cut(terms: Terms, machine: Machine, class: LengthClass) -> Bool {
+  every other in terms.lengths {
+    other <= class.ordered
+      or not is_shortest_cut(terms, machine, LengthClass { ..class, ordered: other })
+  }
+}
+
 pub type Uncuttable = not_ordered | too_long | too_much_trim | rounds_to_longer
 
 // Adds the crew's trim, or else the mill's, to an ordered length, and rounds up to the harvester's
@@ -151,6 +159,19 @@ pub fn length_class(terms: Terms, machine: Machine, ordered: Distance) -> Length
 
   // No more wood is given away than the step makes necessary.
   claim if succeeds { is_shortest_cut(terms, machine, result) }
+
+  // A length is lost only to the harvester's limits, the mill's most trim, or a longer one that has
+  // the same cut.
+  claim every class: LengthClass {
+    if class.ordered == ordered
+        and terms.lengths.has(ordered)
+        and is_shortest_cut(terms, machine, class)
+        and can_cut(machine, class)
+        and (if terms.max_trim is some(most) { class.under - 1 <= ordered + most } else { true })
+        and is_longest_for_its_cut(terms, machine, class) {
+      succeeds
+    }
+  }
 
   if not terms.lengths.has(ordered) { fail Uncuttable.not_ordered }
 

@@ -228,10 +228,10 @@ pub fn World.by_eye(self) -> List<Text> {
 
 pub data Cut { ordered: Int, from: Int, under: Int }
 
-// The cuts whose shortest log the mill would take as the length that they're meant for.
+// Where several lengths have one cutting length, the cut is for the longest.
 pub fn World.cuts(self) -> List<Cut> {
   @cuts_within_limits().filter(cut => {
-    all_lengths.filter(length => length + @trim <= cut.from).max() == cut.ordered
+    all_lengths.filter(length => @cutting_length(length) == cut.from).max() == cut.ordered
   })
 }
 
@@ -253,7 +253,7 @@ pub fn World.cuts_within_limits(self) -> List<Cut> {
   cuts
 }
 
-// Asks the mill about every millimetre of a cell.
+// Asks the mill about every millimetre of a cell, at every length that it may be scaled as.
 pub fn World.cell(self, cut: Cut, from: Int, under: Int) -> Int? {
   if not @butt_fits(cut.under, under) { return none }
   var lowest = Int.max_value()
