@@ -1,14 +1,13 @@
 # Notes
 
 ## Open questions
-- What should a crew trim below a mill's least trim do? The ticket puts it in place of the price list's, but the mill would refuse those logs or scale them shorter, against rules 1, 2 and 4. For now that product is cut with the mill's least trim, which shows in its cutting lengths and gets no note. Its lengths could be left out instead.
-- Should a length keep its class if the crew's trim makes it hold the next ordered length? For now it's left out and reported, as when rounding does that. So a product with lengths every 5 cm and 10 cm of trim keeps only its longest with a crew trim of 15 cm.
+There are none.
 
 ## Rules that must always hold
 1. A cell is enabled only if every log in its size range meets the mill's size limits.
 2. A cutting length is never below the ordered length plus the mill's least trim, nor plus the crew's trim if there is one.
 3. Classes never overlap.
-4. No cell promises more than the mill would pay.
+4. No cell promises more than the mill would pay, whether a log is scaled as its row's length or as a longer one that the window reaches.
 5. A grid never has more classes, or finer ones, than the harvester accepts.
 6. Nothing is lost silently: every acceptable size left out, every flattened premium and every condition to judge by eye is in the report.
 7. Inputs are never overwritten, bad input never replaces the last grids, and the grids are never half written.
@@ -24,7 +23,6 @@
 - Where price lines overlap, the lowest counts unless the list says otherwise.
 - A premium that's judged by eye is never in a cell, and such a deduction always is, even if it takes the whole price. That size's past logs are then valued at 0, so the loss shown is 0. For a rare fault, write `check` instead.
 - Tops that meet a butt limit only with less than the steepest taper count as refused, so they aren't listed as left out and add no loss. The limit is listed to judge by eye.
-- The most trim is measured from the length that was aimed at.
 - Without `--together`, each grid is chosen on its own, from every past log that suits its product. With it or without, a product's section values all those logs.
 - `--together` starts from those grids. It finds each product's best grid with the others as they stand, makes the one change that raises the total most, and repeats until none does. A tie goes to the product that's first in the report.
 - There, best means most preferred lengths, then highest total, then as for a grid on its own. A change that leaves the total as it is isn't made, even if it's back to the grid chosen alone.
@@ -37,9 +35,10 @@
 - If either of those two searches is cut short, the cost uses the grid that it finds. The report never warns about the search without preferences.
 - A preference's cost is exact, even if that makes a product with hundreds of lengths take more than twice as long.
 - With a `crew trim` line, even of 0, every product's logs that are just too short are put down to "a cutting length with the crew's trim", even where the mill's least trim or the length step set that length.
-- A mill scales a log as the longest ordered length that it holds with the mill's least trim, whatever the crew's. If a cutting window reaches the next ordered length, the cell gets the lower of the prices.
+- A crew trim below a mill's least trim gives way to the mill's, with no note.
+- A cutting window reaches a longer ordered length if a log in it holds that length with the mill's least trim, whatever the crew's.
 - A premium for one length that's lost because the cutting window reaches the next is listed by its sizes and prices, and not by its line.
-- A length whose cutting window would overshoot the mill's most trim gets no class. Nor does one whose cutting length rounds up to hold a longer ordered length, even if it's preferred, since no log would be scaled as it. Both rules apply, with the same reasons in the report, where the crew's trim is the cause.
+- A length whose cutting window would overshoot the mill's most trim gets no class. Nor does one that has the same cutting length as a longer ordered length, even if it's preferred.
 - A size whose price comes to nothing after deductions has no enabled cell, and is listed as left out. A cell whose price only rounds down to 0 stays enabled.
 - Diameter classes follow each other with no gaps, and a boundary is only put at a step next to one of the mill's limits, or at the harvester's own.
 - Of the grids that it tries, the search takes the one with most preferred lengths, then most value on the sample, then the widest and best paid cells, then fewest diameter classes. A length with no enabled cell is dropped.

@@ -28,8 +28,16 @@ pub type Grid {
   }
   // It holds the crew's trim too, and is rounded up by less than one of the harvester's steps.
   claim every row in @rows { is_shortest_cut(@order.terms, @machine, row.class) }
-  // A log that comes out at its cutting length is sold as the row's ordered length.
-  claim every row in @rows { scales_as(@order.terms, row.class.cut, row.class.ordered) }
+  // A row is for the longest ordered length that has its cutting length.
+  claim every row in @rows { is_longest_for_its_cut(@order.terms, @machine, row.class) }
+  // Only the crew's trim can make a cutting length hold a longer ordered length than the row's.
+  claim if @machine.crew_trim is none {
+    every row in @rows {
+      every other in @order.terms.lengths {
+        other <= row.class.ordered or other + @order.terms.min_trim > row.class.cut
+      }
+    }
+  }
   // The mill accepts every log in an enabled cell, and pays at least the cell's price.
   claim every row in @rows { is_safe_row(@order.terms, row, @columns) }
   // No cell is disabled, or priced a step lower, where that isn't needed to keep it safe.
@@ -90,21 +98,18 @@ spec fn can_measure(machine: Machine, class: DiameterClass) -> Bool {
     and class.from < class.under <= machine.max_diameter
 }
 
-// The mill scales a log as the longest ordered length that it holds with trim.
-spec fn scales_as(terms: Terms, length: Int, ordered: Int) -> Bool {
-  ordered + terms.min_trim <= length
-    and every other in terms.lengths { other <= ordered or other + terms.min_trim > length }
+// The mill takes a log of this real size for at least `price`, whether it's scaled as `promised` or
+// as any longer length that it holds with the least trim.
+spec fn is_paid_for(terms: Terms, length: Int, top: Int, promised: Int, price: Int) -> Bool {
+  terms.butt_fits(length, top)
+    and is_allowed_trim(terms, length - promised)
+    and every ordered in terms.lengths {
+      if promised <= ordered <= length - terms.min_trim { terms.pays_at_least(ordered, top, price) }
+    }
 }
 
-// The mill takes a log of this real size as `promised` long or longer, for at least `price`.
-spec fn is_paid_for(terms: Terms, length: Int, top: Int, promised: Int, price: Int) -> Bool {
-  terms.butt_fits(length, top) and every ordered in terms.lengths {
-    if scales_as(terms, length, ordered) {
-      ordered >= promised
-        and (if terms.max_trim is some(most) { length <= ordered + most } else { true })
-        and terms.pays_at_least(ordered, top, price)
-    }
-  }
+spec fn is_allowed_trim(terms: Terms, trim: Int) -> Bool {
+  trim >= terms.min_trim and if terms.max_trim is some(most) { trim <= most }
 }
 
 spec fn is_safe_cell(terms: Terms, class: LengthClass, column: DiameterClass, price: Int) -> Bool {
@@ -136,9 +141,9 @@ spec fn is_safe_row(terms: Terms, row: Row, columns: [DiameterClass]) -> Bool {
 // Every log in the class holds an ordered length, with an amount of trim that the mill allows.
 spec fn has_right_trim(terms: Terms, class: LengthClass) -> Bool {
   terms.lengths.has(class.ordered)
-    and scales_as(terms, class.cut, class.ordered)
     and class.cut < class.under <= 2 * units.max_distance
-    and (if terms.max_trim is some(most) { class.under - 1 <= class.ordered + most } else { true })
+    and is_allowed_trim(terms, class.cut - class.ordered)
+    and is_allowed_trim(terms, class.under - 1 - class.ordered)
 }
 
 // No longer ordered length has the same cutting length.
@@ -164,10 +169,9 @@ pub fn length_class(terms: Terms, machine: Machine, ordered: Distance) -> Length
   // the same cut.
   claim every class: LengthClass {
     if class.ordered == ordered
-        and terms.lengths.has(ordered)
+        and has_right_trim(terms, class)
         and is_shortest_cut(terms, machine, class)
         and can_cut(machine, class)
-        and (if terms.max_trim is some(most) { class.under - 1 <= ordered + most } else { true })
         and is_longest_for_its_cut(terms, machine, class) {
       succeeds
     }
@@ -181,9 +185,7 @@ pub fn length_class(terms: Terms, machine: Machine, ordered: Distance) -> Length
   if cut > machine.max_length { fail Uncuttable.too_long }
   under = cut + machine.window
   if terms.max_trim is some(most) and under - 1 > ordered + most { fail Uncuttable.too_much_trim }
-  if terms.lengths.any(other => ordered < other <= cut - terms.min_trim) {
-    fail Uncuttable.rounds_to_longer
-  }
+  if terms.lengths.any(other => ordered < other <= cut - trim) { fail Uncuttable.rounds_to_longer }
 
   LengthClass { ordered, cut, under }
 }
@@ -222,7 +224,7 @@ pub fn cell_price(
   if column.under > terms.top_limit(class.under - 1) { return none }
   var lowest = try lowest_quote(terms, class.ordered, column)
 
-  // A log that runs long may reach the next ordered length, and be paid for as one of those.
+  // The crew's trim or the window may take a log to longer lengths, and it may be scaled as any.
   for at, ordered in terms.lengths {
     invariant lowest >= 0
       and is_paid_across(terms, class.ordered, column.from, column.under, lowest)

@@ -50,9 +50,13 @@ test "the crew's trim can take a length past the harvester's limit or the mill's
   strict = Terms { ..sawlogs(), max_trim: cm(20) }
   expect length_class(strict, crew(16), cm(430)).under == cm(450)
   expect length_class(strict, crew(17), cm(430)) fails :too_much_trim
+}
 
+test "the crew's trim may hold a longer length, unless that has the same cut" {
   expect length_class(sawlogs(), crew(69), cm(430)).cut == cm(499)
-  expect length_class(sawlogs(), crew(70), cm(430)) fails :rounds_to_longer
+  expect length_class(sawlogs(), crew(70), cm(430)).cut == cm(500)
+  coarse = Machine { ..crew(70), length_step: cm(80) }
+  expect length_class(sawlogs(), coarse, cm(430)) fails :rounds_to_longer
 }
 
 test "a cell has the lowest price in it, even one in the middle" {
@@ -95,6 +99,20 @@ test "the mill scales by its own trim, so the crew's can bring a cheaper length 
   (trim, paid) = each((16, 60), (17, 50))
   class = length_class(terms, crew(trim), cm(430))
   expect cell_price(terms, crew(trim), class, column(16, 50)) == paid * one
+}
+
+test "a cell goes by the worst of the lengths that the crew's trim reaches, even its row's own" {
+  lengths: List<Int> = [430, 440, 450]
+  worst = lengths[each(0..3)]
+  terms = Terms {
+    lengths: [cm(430), cm(440), cm(450), cm(460)],
+    min_trim: cm(10),
+    prices: [rule(50, 16, 30, [worst]), rule(60, 16, 50, lengths.filter(other => other != worst))],
+  }
+
+  class = length_class(terms, crew(30), cm(430))
+  expect cell_price(terms, crew(30), class, column(16, 30)) == 50 * one
+  expect cell_price(terms, crew(30), class, column(16, 31)) is none
 }
 
 test "a grid prices each of its cells" {
