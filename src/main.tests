@@ -627,3 +627,21 @@ test "rounding takes a length only if a longer one has the same cut" with scenar
     expect cut_spruce(limits, lists, [(430, 300), (420, 200)]) == success("crew_same_cut")
   })
 }
+
+test "ditto marks don't swallow the logs between them" with scenarios {
+  sample = """
+    species,length_cm,top_mm,notes
+    Spruce,412,200,sweep
+    Spruce,412,210,"
+    Spruce,412,220,
+    Spruce,412,230,rot
+    Spruce,412,240,"
+
+    """
+  with_tool(() => {
+    write_file("logs", sample)
+    expect run_command("{inputs} --out grids")
+      == refusal(1, "logs:3: a quoted cell has to end on the line where it starts")
+    expect read_file("grids") == old_grids
+  })
+}
