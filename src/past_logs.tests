@@ -93,3 +93,44 @@ test "a mistake is reported with its line" {
   expect mistake_in("species,length,top_cm").contains("one column called length_mm")
   expect mistake_in("species,length_m,top_cm,top_in").contains("one column called top_mm")
 }
+
+table Note | text: Str            | is_valid: Bool {
+  empty    | ""                   | true
+  word     | "rot"                | true
+  quoted   | `"rot, sweep"`       | true
+  inches   | `"2"" deep"`         | true
+  nothing  | `""`                 | true
+  ditto    | `"`                  | false
+  opened   | `"rot`               | false
+  closed   | `deep"`              | false
+  broken   | "\"rot\nand sweep\"" | false
+  lone_cr  | "\"rot\rand sweep\"" | false
+}
+
+data Noted { note: Note, follows_blank_line: Bool }
+
+test "each line gives a log, or the sample is refused at the first that doesn't" (
+  heading: Note?,
+  rows: List<Noted>,
+  is_note_first: Bool,
+  has_crs: Bool,
+  is_ended: Bool,
+) {
+  var written = List<Text>(), logs = List<PastLog>(), bad_lines = List<Int>()
+  for at, row in [Noted { note: heading else :word, follows_blank_line: false }] + rows {
+    if row.follows_blank_line { written.push("") }
+    cells: Text = if at == 0 { "species,length_cm,top_mm" } else { "Fir,400,{at}" }
+    note = row.note.text
+    written.push(if is_note_first { "{note},{cells}" } else { "{cells},{note}" })
+    if at > 0 { logs.push(PastLog { length: cm(400), top: at * millimetre }) }
+    if not row.note.is_valid { bad_lines.push(written.size) }
+  }
+
+  if is_ended { written.push("") }
+  text = written.join(if has_crs { "\r\n" } else { "\n" })
+  if bad_lines.first() is some(line) {
+    expect mistake_in(text).starts_with("{line}: ")
+  } else {
+    expect parse(text).flat_map(batch => batch.logs) == logs
+  }
+}
