@@ -17,6 +17,7 @@ There are none.
 11. A log goes to one product at most, and the exact values in "Where the logs go" add up to the total.
 12. A `crew trim` line never changes what the past logs are worth at the mill's prices. Without one, the grids and the report go by the price lists' trim alone.
 13. The CSV and the report give the same cutting lengths.
+14. Every log in the sample is read, or the run is refused and the last grids stay.
 
 ## Other rules
 - The grids are saved as CSV, for no one make of harvester, and are shown in the report for keying in.
@@ -48,7 +49,7 @@ There are none.
 - The tables of losses give tops to the nearest 0.01 mm, and a range there that ends at a butt limit includes its end. The grids are never rounded.
 - A product that the harvester can't make at all is reported, has no rows in the CSV, and isn't an error. Nor is a sample with no rows.
 - Species, grades and products are compared without regard to case, or to the kind and number of spaces between words. A product can't be listed twice, and a setting can't be given twice for one product.
-- Lines end with LF or CR LF. Any other line break in the middle of a line of a price list or the harvester's file is refused.
+- Lines end with LF or CR LF. Any other line break in the middle of a line of a price list or the harvester's file is refused. So is a lone CR in a sample, even between quotes.
 - A sample may be separated by commas, semicolons, tabs or bars. With semicolons it may have decimal commas.
 - A file at `--out` that isn't grids is refused before any input is read, and looked for again just before the save. An input is refused as an input, whatever it holds.
 - The header may be the whole file, with no line end. A lone CR doesn't end its line, and a file of just a byte order mark isn't empty.

@@ -1,5 +1,5 @@
 // The sample of past logs, and what a log is worth at a given price.
-import csv
+import csv { LineReader }
 import unicode
 import ./lines { Mistake }
 import ./order { Order, name_key }
@@ -47,41 +47,70 @@ pub fn PastLog.volume(self, ordered: Distance) -> i128 { @area() * worth(ordered
 
 pub fn worth(ordered: Distance, price: Int) -> i128 { i128(ordered / 1000) * price }
 
+fn new_reader(separator: csv.Separator) -> LineReader {
+  csv.line_reader_with(csv.Options { separator, max_row_bytes: Size.largest() })
+}
+
+fn mistake_at(reader: LineReader, message: Str) -> Mistake {
+  Mistake { line: reader.line, message }
+}
+
+// Returns false if the line is blank. A row is one line, so that a stray quote can't swallow the
+// rows below it.
+fn read_row(edit reader: LineReader, line: Str) -> Bool {
+  outcome = reader.add_line(line)
+  if outcome is :invalid(kind) { fail mistake_at(reader, "{kind.message()}") }
+
+  // A lone CR that got this far is between quotes, where many programs show it as a line's end.
+  if reader.is_mid_row() or line.has('\r') {
+    fail mistake_at(reader, "a quoted cell has to end on the line where it starts")
+  }
+
+  outcome is :row
+}
+
 data SizeColumn { at: Size, name: Text, unit: Unit }
 
 // Reads a CSV file with the columns species, length_UNIT and top_UNIT, and perhaps grade.
 pub fn parse(text: Str) -> List<Batch> {
-  read_rows(text) catch csv.ParseError(e) {
-    fail Mistake { line: e.line, message: "{e.kind.message()}" }
-  }
-}
-
-fn read_rows(text: Str) -> List<Batch> {
+  all = text.lines()
+  header_at = all.find_where(line => not line.is_empty()) else fail no_species()
   separator = csv.guess_separator(text)
-  var reader = csv.named_reader(text, separator)
-  reader.rename_columns(name => name.trim().lower_ascii())
-  species_at = reader.names.find("species")
-    else fail Mistake { line: none, message: "there's no column called species" }
-  grade_at = reader.names.find("grade")
-  lengths = size_column(reader.names, "length_")
-  tops = size_column(reader.names, "top_")
+  var reader = new_reader(separator)
+  for line in all[..header_at + 1] { _ = read_row(edit reader, line) }
+  names = reader.row.map(name => name.trim().lower_ascii())
+  if names.any(name => not name.is_empty() and names.count(other => other == name) > 1) {
+    fail mistake_at(reader, "{csv.ErrorKind.duplicate_column.message()}")
+  }
+
+  species_at = names.find("species") else fail no_species()
+  grade_at = names.find("grade")
+  lengths = size_column(names, "length_")
+  tops = size_column(names, "top_")
 
   var batches = Map<(Text, Text), Batch>()
-  while reader.next() {
+  for line in all[header_at + 1..] {
+    if not read_row(edit reader, line) { continue }
+    if reader.row.size != names.size {
+      fail mistake_at(reader, "{csv.ErrorKind.wrong_cell_count.message()}")
+    }
+
     species = unicode.trim(reader.row[species_at])
     grade = if grade_at is some(at) { unicode.trim(reader.row[at]) } else { "" }
-    if species.is_empty() {
-      fail Mistake { line: reader.line, message: "the species is blank" }
-    }
+    if species.is_empty() { fail mistake_at(reader, "the species is blank") }
 
     length = lengths.read(reader, separator)
     top = Top.of(tops.read(reader, separator))
-      else fail Mistake { line: reader.line, message: "a top can't be over 10 m across" }
+      else fail mistake_at(reader, "a top can't be over 10 m across")
     key = (name_key(species), name_key(grade))
     batches.get_or_insert(key, Batch { species, grade }).logs.push(PastLog { length, top })
   }
 
   batches.values()
+}
+
+fn no_species() -> Mistake {
+  Mistake { line: none, message: "there's no column called species" }
 }
 
 fn size_column(names: [Text], prefix: Str) -> SizeColumn {
@@ -99,7 +128,7 @@ fn size_column(names: [Text], prefix: Str) -> SizeColumn {
   only
 }
 
-fn SizeColumn.read(self, reader: csv.Reader, separator: csv.Separator) -> Distance {
+fn SizeColumn.read(self, reader: LineReader, separator: csv.Separator) -> Distance {
   cell = reader.row[@at].trim()
 
   // Spreadsheets use semicolons where the decimal mark is a comma.
@@ -108,8 +137,8 @@ fn SizeColumn.read(self, reader: csv.Reader, separator: csv.Separator) -> Distan
     return distance
   }
 
-  fail Mistake {
-    line: reader.line,
-    message: "{@name} has to be a size above 0 and up to 100 m, with at most 4 decimal places, not '{cell}'",
-  }
+  fail mistake_at(
+    reader,
+    "{@name} has to be a size above 0 and up to 100 m, with at most 4 decimal places, not '{cell}'",
+  )
 }
