@@ -645,3 +645,28 @@ test "ditto marks don't swallow the logs between them" with scenarios {
     expect read_file("grids") == old_grids
   })
 }
+
+test "a second --logs, --machine or --out is refused, however it's written" with scenarios {
+  (option, again) = each(
+    ("--logs", "--logs more"),
+    ("--logs", "--logs=logs"),
+    ("--machine", "--machine harvester"),
+    ("--out", "--out other"),
+    ("--out", "-o other"),
+  )
+  with_tool(() => {
+    write_file("more", logs)
+    result = run_command("{inputs} --out grids {again}")
+    expect result.exit_code == 2 and result.stdout == ""
+    expect result.stderr.contains("{option} was given twice")
+    expect read_file("grids") == old_grids and read_file("other") is none
+  })
+}
+
+test "a second --together changes nothing" with scenarios {
+  with_tool(() => {
+    once = run_command("{inputs} --out grids --together")
+    expect once.exit_code == 0
+    expect run_command("--together {inputs} --out grids --together") == once
+  })
+}
