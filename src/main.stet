@@ -201,7 +201,10 @@ fn run(options: Options) {
 }
 
 fn main() -> u8 {
-  options = cli.read<Options>("cutting-tables") catch e { return cli.report(e) }
+  options = cli.read<Options>("cutting-tables", reject_repeats: true) catch e {
+    return cli.report(e)
+  }
+
   run(options) catch failure {
     return io.report(failure.exit_code, "cutting-tables: {system.unquoted_line(failure.message)}")
   }
