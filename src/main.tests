@@ -670,3 +670,25 @@ test "a second --together changes nothing" with scenarios {
     expect run_command("--together {inputs} --out grids --together") == once
   })
 }
+
+fn cut_four_metres(sample: Str) -> CommandResult {
+  write_harvester(2, 2)
+  write_file("ash", spruce_list("Ash", "4 m"))
+  write_file("logs", sample)
+  run_command("--machine harvester --logs logs --out grids ash")
+}
+
+test "a no-break space in the header doesn't hide the grades" with scenarios {
+  sample = "species,grade\u{a0},length_cm,top_mm\nSpruce,Saw,412,200\nSpruce,Pulp,412,300\n"
+  with_tool(() => { expect cut_four_metres(sample) == success("spaced_header") })
+}
+
+test "a no-break space doesn't let a product be listed twice" with scenarios {
+  list = spruce_list("Ash", "4 m")
+  with_tool(() => {
+    write_file("ash", list)
+    write_file("copy", list.replace("Ash", "Ash\u{a0}").replace("Spruce", "Spruce\u{a0}"))
+    expect run_command("--machine harvester --logs logs --out grids ash copy")
+      == refusal(1, "copy: the product 'Ash: Spruce, Saw' is listed twice")
+  })
+}
