@@ -1,5 +1,5 @@
 import ./price_list
-import ./samples { cm, order_of, sawlogs, stays_on_its_line, white_space }
+import ./samples { cm, order_of, sawlogs, spaces, stays_on_its_line, white_space }
 import ./units { one }
 
 test "columns are found by name, and give their own units" {
@@ -66,6 +66,17 @@ test "the kind and number of spaces never decide which product a log suits" {
     for other in gaps {
       order = product("Red{other}pine,{other}No.{other}2")
       expect logs_for(sample, order).map(log => log.top / cm(1)) == [21, 22, 23]
+    }
+  }
+}
+
+test "no kind of space around any name changes a sample" {
+  text = "~species~,~grade~,~length_cm~,~top_mm~\n~Fir~,~Saw~,400,210\n~Fir~,~,400,220"
+  plain = parse(text.replace("~", ""))
+  for space in spaces() {
+    for gap in ["{space}", " {space} {space} "] {
+      expect parse(text.replace("~", gap)) == plain
+      expect mistake_in("species,length_m,top_cm\n{gap},4,20") == "2: the species is blank"
     }
   }
 }

@@ -1,5 +1,5 @@
 import ./drawn_lists { PriceList }
-import ./samples { cm, stays_on_its_line, white_space }
+import ./samples { cm, spaces, stays_on_its_line, white_space }
 
 const minimal = """
   mill Granvik
@@ -166,4 +166,29 @@ test "no line is swallowed by the free text above it, whatever breaks them" {
       expect parse(text, none) fails Mistake { line: 7, .. }
     }
   }
+}
+
+test "no kind of space around any name changes an order" {
+  names = "Mill~Ash Saw~\nproduct~Red pine~,~#2 Saw~\n" + each("", "sample grades~A~,~B 2~\n")
+  text = "{names}prices per m3\nlengths 4 m\ntrim 0 cm\nprice 60"
+  plain = parse(text.replace("~", " "), none)
+  for space in spaces() {
+    for gap in [" {space} {space} ", "{space}"] {
+      expect parse(text.replace("~", gap), none) == plain
+    }
+  }
+}
+
+test "no kind of space passes for a name" {
+  line = each("mill ~", "product ~", "product ~, Saw", "product Pine,~", "sample grades~")
+  plain = mistake_in(minimal + line.replace("~", " "))
+  expect plain.starts_with("7: expected ")
+  for space in spaces() {
+    expect mistake_in(minimal + line.replace("~", "{space}")) == plain
+  }
+}
+
+test "a name is kept apart from the word before it, and keeps the spaces inside it" {
+  expect mistake_in(minimal + "millé") == "7: 'millé' isn't a line that a price list can have"
+  expect parse(minimal.replace("Granvik", "Gran\u{a0}vik"), none)[0].mill == "Gran\u{a0}vik"
 }

@@ -66,3 +66,8 @@ pub fn white_space() -> List<Char> {
 pub fn stays_on_its_line(gap: Char) -> Bool {
   gap == '\t' or unicode.category(gap) is :space_separator
 }
+
+// Every kind of space that can stand in a line, including those that have no width.
+pub fn spaces() -> List<Char> {
+  white_space().filter(stays_on_its_line) + ['\u{180e}', '\u{200b}', '\u{2060}', '\u{feff}']
+}
