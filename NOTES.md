@@ -49,6 +49,7 @@ There are none.
 - The tables of losses give tops to the nearest 0.01 mm, and a range there that ends at a butt limit includes its end. The grids are never rounded.
 - A product that the harvester can't make at all is reported, has no rows in the CSV, and isn't an error. Nor is a sample with no rows.
 - Species, grades and products are compared without regard to case, or to the kind and number of spaces between words. A product can't be listed twice, and a setting can't be given twice for one product.
+- Any kind of space around a column's name, a mill, a species or a grade counts as an ordinary one, even one with no width. It's left out of the CSV and the report.
 - Lines end with LF or CR LF. Any other line break in the middle of a line of a price list or the harvester's file is refused. So is a lone CR in a sample, even between quotes.
 - A sample may be separated by commas, semicolons, tabs or bars. With semicolons it may have decimal commas.
 - A file at `--out` that isn't grids is refused before any input is read, and looked for again just before the save. An input is refused as an input, whatever it holds.

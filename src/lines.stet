@@ -30,6 +30,14 @@ fn is_line_break(c: Char) -> Bool {
   c is '\r' | '\u{b}' | '\u{c}' | '\u{85}' | '\u{2028}' | '\u{2029}'
 }
 
+// Removes any kind of space from around a name.
+pub fn trim_name(name: Str) -> Str { unicode.trim_where(name, is_any_space) }
+
+// Unicode's white space leaves out the spaces that have no width.
+fn is_any_space(c: Char) -> Bool {
+  c.is_space() or c is '\u{180e}' | '\u{200b}' | '\u{2060}' | '\u{feff}'
+}
+
 pub fn Line.mistake(self, message: Str) -> Mistake { Mistake { line: @number, message } }
 
 pub fn Line.expected(self, what: Str) -> Mistake {
@@ -53,6 +61,17 @@ pub fn Line.accept(edit self, phrase: Str) -> Bool {
   }
 
   @at = at
+  true
+}
+
+// Like `accept`, for the words that begin a line of names. It drops any kind of space from around
+// the rest of the line.
+pub fn Line.accept_label(edit self, label: Str) -> Bool {
+  if not @text.first_bytes(label.size).equals_no_case_ascii(label) { return false }
+  (gap, rest) = unicode.split_prefix_where(@text[label.size..], is_any_space)
+  if gap.is_empty() and not rest.is_empty() { return false }
+
+  (@words, @at) = (trim_name(rest).words().map(word => Text(word)), 0)
   true
 }
 

@@ -1,7 +1,6 @@
 // The sample of past logs, and what a log is worth at a given price.
 import csv { LineReader }
-import unicode
-import ./lines { Mistake }
+import ./lines { Mistake, trim_name }
 import ./order { Order, name_key }
 import ./units { Distance, Unit, metre, millimetre }
 
@@ -78,7 +77,7 @@ pub fn parse(text: Str) -> List<Batch> {
   separator = csv.guess_separator(text)
   var reader = new_reader(separator)
   for line in all[..header_at + 1] { _ = read_row(edit reader, line) }
-  names = reader.row.map(name => name.trim().lower_ascii())
+  names = reader.row.map(name => trim_name(name).lower_ascii())
   if names.any(name => not name.is_empty() and names.count(other => other == name) > 1) {
     fail mistake_at(reader, "{csv.ErrorKind.duplicate_column.message()}")
   }
@@ -95,8 +94,8 @@ pub fn parse(text: Str) -> List<Batch> {
       fail mistake_at(reader, "{csv.ErrorKind.wrong_cell_count.message()}")
     }
 
-    species = unicode.trim(reader.row[species_at])
-    grade = if grade_at is some(at) { unicode.trim(reader.row[at]) } else { "" }
+    species = trim_name(reader.row[species_at])
+    grade = if grade_at is some(at) { trim_name(reader.row[at]) } else { "" }
     if species.is_empty() { fail mistake_at(reader, "the species is blank") }
 
     length = lengths.read(reader, separator)

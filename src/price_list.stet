@@ -1,5 +1,5 @@
 // Reads a mill's price list. README.md describes its lines.
-import ./lines { Line, Mistake }
+import ./lines { Line, Mistake, trim_name }
 import ./machine { Taper }
 import ./order { ButtLimit, Order, Overlap, Rule, Terms, Volume, cubic_metre, no_upper_limit }
 import ./units { Distance, Number, Unit, centimetre, max_number, one }
@@ -29,7 +29,7 @@ pub fn parse(text: Str, taper: Taper?) -> List<Order> {
   var common = List<Line>(), products = List<(Line, List<Line>)>()
   var all = lines.split(text)
   for edit line in all {
-    if line.accept("product") {
+    if line.accept_label("product") {
       products.push((line, common))
     } else if products.is_empty() {
       common.push(line)
@@ -47,8 +47,9 @@ pub fn parse(text: Str, taper: Taper?) -> List<Order> {
 
 fn parse_product(take heading: Line, take body: List<Line>, taper: Taper?) -> Order {
   name = heading.read_rest("a species and a grade")
-  (species, grade) = name.cut(',')
-  if species.is_blank() or (grade else "").is_blank() {
+  (before, after) = name.cut(',')
+  (species, grade) = (trim_name(before), trim_name(after else ""))
+  if species.is_empty() or grade.is_empty() {
     fail heading.mistake("expected a species and a grade, as in 'product Spruce, Sawlog'")
   }
 
@@ -80,12 +81,12 @@ fn parse_product(take heading: Line, take body: List<Line>, taper: Taper?) -> Or
 
   Order {
     mill: draft.mill else fail missing(heading, "mill Granvik Saw"),
-    species: species.trim(),
-    grade: (grade else "").trim(),
+    species,
+    grade,
     terms: draft.terms(heading),
     preferred: draft.preferred,
     length_unit: draft.length_unit,
-    sample_grades: draft.sample_grades else [(grade else "").trim()],
+    sample_grades: draft.sample_grades else [grade],
     by_eye: draft.by_eye,
   }
 }
@@ -116,7 +117,7 @@ fn Draft.terms(self, heading: Line) -> Terms {
 }
 
 fn Draft.read_line(edit self, edit line: Line, taper: Taper?) {
-  if line.accept("mill") {
+  if line.accept_label("mill") {
     line.set(edit @mill, line.read_rest("the mill's name"))
   } else if line.accept("prices per") {
     line.set(edit @unit, read_volume_unit(edit line))
@@ -126,8 +127,8 @@ fn Draft.read_line(edit self, edit line: Line, taper: Taper?) {
     line.set(edit @butt, read_butt_limit(edit line, taper))
   } else if line.accept("overlapping prices") {
     line.set(edit @overlap, read_overlap(edit line))
-  } else if line.accept("sample grades") {
-    names = line.read_rest("grades").split(',').map(name => Text(name.trim()))
+  } else if line.accept_label("sample grades") {
+    names = line.read_rest("grades").split(',').map(name => Text(trim_name(name)))
     line.set(edit @sample_grades, names)
   } else if line.accept("prefer") {
     @preferred.extend(read_chosen_lengths(edit line, @lengths))
