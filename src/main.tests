@@ -692,3 +692,15 @@ test "a no-break space doesn't let a product be listed twice" with scenarios {
       == refusal(1, "copy: the product 'Ash: Spruce, Saw' is listed twice")
   })
 }
+
+test "commas in a column's name don't hide the semicolons" with scenarios {
+  sample = """
+    species;length_m;top_cm;notes (rot, sweep, crook, stain, etc.)
+    Spruce;4,12;23,3;
+    Spruce;4,15;30;"rot; 2"" deep"
+
+    """
+  with_tool(() => {
+    expect cut_four_metres(sample) == success("commas_in_header")
+  })
+}
