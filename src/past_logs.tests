@@ -23,6 +23,59 @@ test "every separator gives the same logs" {
   expect parse(text)[0].logs == [PastLog { length: cm(495), top: cm(21) }; 2]
 }
 
+table Piece  | text: Str {
+  commas     | ", a, b, c, d"
+  semicolons | "; a; b; c; d"
+  tabs       | "\ta\tb\tc\td"
+  bars       | "|a|b|c|d"
+  inches     | `2"`
+  word       | "top_rot"
+}
+
+type Place = Int where 0 <= it <= 4
+data OtherColumn { place: Place, name: [Piece?; 2], is_quoted: Bool }
+
+test "the other columns never change what's read, whatever they're called" (
+  others: List<OtherColumn>,
+) {
+  for separator in [",", ";", "\t", "|"] {
+    var header: List<Text> = ["species", "grade", "length_cm", "top_mm"]
+    var row: List<Text> = ["Fir", "A", "400", "210"]
+    for other in others {
+      var cell = other.name.filter_map(piece => piece?.text).join("")
+      if other.is_quoted or cell.contains(separator) or cell.has('"') {
+        cell = "\"{cell.replace(`"`, `""`)}\""
+      }
+
+      header.insert(other.place, cell)
+      row.insert(other.place, cell)
+    }
+
+    expect parse("{header.join(separator)}\n{row.join(separator)}\n")
+      == [Batch { species: "Fir", grade: "A", logs: [PastLog { length: cm(400), top: cm(21) }] }]
+  }
+}
+
+test "of two separators that give the required columns, the first in the list counts" {
+  (first, later) = each((",", ";"), (";", "\t"), ("\t", "|"))
+  text = "species~length_m~top_cm~x^species^length_m^top_cm\nPine~5~30~x^Fir^4^20"
+  expect parse(text.replace("^", first).replace("~", later))[0].species == "Fir"
+}
+
+test "a header's mistake is the same with any separator" {
+  separator = each(",", ";", "\t", "|")
+  (header, mistake) = each(
+    ("species~length_m~notes (a, b, c; d; e)", "0: there has to be one column called top_mm"),
+    (`"kind"~"length"~"top"`, "0: there's no column called species"),
+    (`species~length_m~top_cm~"notes`, "1: a quoted cell has to end on the line where it starts"),
+    ("species~length_m~top_cm~Species", "1: two columns have the same name"),
+    ("grade~species~length_m~top_cm~grade\u{a0}", "1: two columns have the same name"),
+    ("species~length_m~top_cm~length_m", "1: two columns have the same name"),
+    ("species~length_m~top_cm~top_cm", "1: two columns have the same name"),
+  )
+  expect mistake_in(header.replace("~", separator)).starts_with(mistake)
+}
+
 test "a log suits a product of its species, if its grade is blank or one that the product takes" {
   sample = parse("""
     species,grade,length_cm,top_cm
