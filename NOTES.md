@@ -51,7 +51,7 @@ There are none.
 - Species, grades and products are compared without regard to case, or to the kind and number of spaces between words. A product can't be listed twice, and a setting can't be given twice for one product.
 - Any kind of space around a column's name, a mill, a species or a grade counts as an ordinary one, even one with no width. It's left out of the CSV and the report.
 - Lines end with LF or CR LF. Any other line break in the middle of a line of a price list or the harvester's file is refused. So is a lone CR in a sample, even between quotes.
-- A sample may be separated by commas, semicolons, tabs or bars. With semicolons it may have decimal commas.
+- A sample that's separated by semicolons may have decimal commas. Its other columns may share a name, but one that's read can't be repeated.
 - A file at `--out` that isn't grids is refused before any input is read, and looked for again just before the save. An input is refused as an input, whatever it holds.
 - The header may be the whole file, with no line end. A lone CR doesn't end its line, and a file of just a byte order mark isn't empty.
 - A pipe, /dev/null, /dev/stdout and /dev/stderr are written to without that check, even if the stream is redirected to a file. A folder gives exit code 3, and so does a link that a save may not follow, such as another user's in a shared folder.

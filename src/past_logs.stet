@@ -68,17 +68,47 @@ fn read_row(edit reader: LineReader, line: Str) -> Bool {
   outcome is :row
 }
 
+fn column_names(header: [Text]) -> List<Text> { header.map(name => trim_name(name).lower_ascii()) }
+
+fn unit_after(prefix: Str, name: Str) -> Unit? { Unit.read(try name.strip_prefix(prefix)) }
+
+type Required = species | length | top
+
+fn required_column(name: Str) -> Required? {
+  if name == "species" { return :species }
+  if unit_after("length_", name) is not none { return :length }
+  if unit_after("top_", name) is not none { :top } else { none }
+}
+
+const separators: List<csv.Separator> = [',', ';', '\t', '|']
+
+// Returns the first separator that gives the header its required columns. If none does, it returns
+// the one that comes nearest, so that the header's real mistake is the one that's reported.
+fn separator_of(header: Str) -> csv.Separator {
+  best = separators.max_by(separator => {
+    var reader = new_reader(separator)
+    names = if reader.add_line(header) is :row { column_names(reader.row) } else { [] }
+    found = Set.of(names.filter_map(required_column))
+
+    // Most quotes make the line invalid unless it's split at the right separator.
+    (found.size, reader.is_mid_row(), not names.is_empty())
+  })
+
+  best else panic("there are four separators")
+}
+
 data SizeColumn { at: Size, name: Text, unit: Unit }
 
 // Reads a CSV file with the columns species, length_UNIT and top_UNIT, and perhaps grade.
 pub fn parse(text: Str) -> List<Batch> {
   all = text.lines()
   header_at = all.find_where(line => not line.is_empty()) else fail no_species()
-  separator = csv.guess_separator(text)
+  separator = separator_of(all[header_at])
   var reader = new_reader(separator)
   for line in all[..header_at + 1] { _ = read_row(edit reader, line) }
-  names = reader.row.map(name => trim_name(name).lower_ascii())
-  if names.any(name => not name.is_empty() and names.count(other => other == name) > 1) {
+  names = column_names(reader.row)
+  used = names.filter(name => name == "grade" or required_column(name) is not none)
+  if Set.of(used).size < used.size {
     fail mistake_at(reader, "{csv.ErrorKind.duplicate_column.message()}")
   }
 
@@ -115,7 +145,7 @@ fn no_species() -> Mistake {
 fn size_column(names: [Text], prefix: Str) -> SizeColumn {
   var found = List<SizeColumn>()
   for at, name in names {
-    unit = Unit.read(name.strip_prefix(prefix) else continue) else continue
+    unit = unit_after(prefix, name) else continue
     found.push(SizeColumn { at, name, unit })
   }
 
