@@ -671,9 +671,9 @@ test "a second --together changes nothing" with scenarios {
   })
 }
 
-fn cut_four_metres(sample: Str) -> CommandResult {
-  write_harvester(2, 2)
-  write_file("ash", spruce_list("Ash", "4 m"))
+fn cut_four_metres(sample: Str, more_lines: Str = "", diameter_classes: Int = 2) -> CommandResult {
+  write_harvester(2, diameter_classes)
+  write_file("ash", "{spruce_list("Ash", "4 m")}\n{more_lines}")
   write_file("logs", sample)
   run_command("--machine harvester --logs logs --out grids ash")
 }
@@ -702,5 +702,13 @@ test "commas in a column's name don't hide the semicolons" with scenarios {
     """
   with_tool(() => {
     expect cut_four_metres(sample) == success("commas_in_header")
+  })
+}
+
+test "a premium that the cell carries isn't blamed for a deduction" with scenarios {
+  sample = "species,length_cm,top_mm\nSpruce,412,200\nSpruce,412,300\nSpruce,412,350\n"
+  with_tool(() => {
+    lines = "premium 9 top from 25 cm\ndeduct 20 top from 32 cm"
+    expect cut_four_metres(sample, lines, diameter_classes: 1) == success("carried_premium")
   })
 }
