@@ -110,3 +110,29 @@ test "the bands hold just what the model's mill accepts, and hide no loss" (worl
     }
   }
 }
+
+// The search keeps most prices apart, so here the mill buys every size, and they all share a class.
+test "a cell names just the premiums that one of its cheapest tops lacks" (
+  drawn: World,
+  premium: model.Band,
+  deduction: model.Band,
+) {
+  world = World {
+    ..drawn,
+    diameter_step: 1,
+    first_price: model.Band { ..drawn.first_price, skipped: 0, ends: 4 },
+    premiums: [some(premium), drawn.premiums[0]],
+    deduction,
+  }
+
+  column = DiameterClass { from: 10 * millimetre, under: 22 * millimetre }
+  for cut in world.cuts() {
+    ordered = Distance(cut.ordered * millimetre)
+    grid = Grid.of(world.order(), world.machine(), [ordered], [column]) else panic("it fits")
+    for each in of_length(grid, ordered) {
+      :flattened(found) = each.fate else continue
+      if found.mill_price - found.cell_price < world.price_step.size { continue }
+      expect found.premiums == world.lost_premiums(cut, each.from / millimetre, 10, 22)
+    }
+  }
+}

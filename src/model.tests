@@ -189,11 +189,16 @@ pub fn World.butt_fits(self, length: Int, top: Int) -> Bool {
   100 * top + length <= 100 * (16 + (@butt else return true))
 }
 
-// The lines of the premiums that this size gets, and some other top in its class doesn't.
-pub fn World.lost_premiums(self, ordered: Int, top: Int, from: Int, under: Int) -> List<Text> {
+// The lines of the premiums that this size gets, and one of its cell's cheapest tops doesn't.
+pub fn World.lost_premiums(self, cut: Cut, top: Int, from: Int, under: Int) -> List<Text> {
+  exact = World { ..self, price_step: :finest }
+  lowest = exact.cell(cut, from, under)
+  cheapest = List
+    .filled_by(under - from, i => from + i)
+    .filter(other => exact.cell(cut, other, other + 1) == lowest)
   present(@premiums)
-    .filter(band => band.covers(ordered, top))
-    .filter(band => not band.covers(ordered, from) or not band.covers(ordered, under - 1))
+    .filter(band => band.covers(cut.ordered, top))
+    .filter(band => not cheapest.all(other => band.covers(cut.ordered, other)))
     .map(band => band.line("premium", 3 * band.amount))
 }
 

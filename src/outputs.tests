@@ -159,7 +159,7 @@ fn verdict(world: World, saved: Saved, ordered: Int, top: Int) -> Verdict? {
     return :left_out("its cell's price would round down to 0")
   }
 
-  lost = world.lost_premiums(ordered, top, from, under)
+  lost = world.lost_premiums(cut, top, from, under)
   if price - cell >= world.price_step.size {
     why = if lost.is_empty() { "shares a cell with cheaper sizes" } else { lost.join("; ") }
     return :flattened(price, cell, why)
