@@ -38,6 +38,7 @@ There are none.
 - With a `crew trim` line, even of 0, every product's logs that are just too short are put down to "a cutting length with the crew's trim", even where the mill's least trim or the length step set that length.
 - A crew trim below a mill's least trim gives way to the mill's, with no note.
 - A cutting window reaches a longer ordered length if a log in it holds that length with the mill's least trim, whatever the crew's.
+- A flattened premium isn't named if all its cell's cheapest tops have it. Those go by unrounded prices, at any length that the window reaches. Where a size loses only to the price step, a premium is named if it's no more than that loss.
 - A premium for one length that's lost because the cutting window reaches the next is listed by its sizes and prices, and not by its line.
 - A length whose cutting window would overshoot the mill's most trim gets no class. Nor does one that has the same cutting length as a longer ordered length, even if it's preferred.
 - A size whose price comes to nothing after deductions has no enabled cell, and is listed as left out. A cell whose price only rounds down to 0 stays enabled.

@@ -1,5 +1,6 @@
 // Splits all the sizes that a mill accepts into bands, by what becomes of them in a grid.
 import ./grid { DiameterClass, Grid, LengthClass, cell_price, length_class }
+import ./machine { Machine }
 import ./order { Terms, cubic_metre, no_upper_limit, same_until_next_change }
 import ./units { Distance, round_down }
 
@@ -113,6 +114,9 @@ pub fn of_length(grid: Grid, ordered: Distance) -> List<Band> {
     edges.extend([column.from, column.under])
   }
 
+  row = grid.rows.first_where(each => each.class.ordered == ordered)
+  cheapest = grid.columns.map(column => cheapest_tops(grid, try row?.class, column))
+
   var bands = List<Band>(), from = 0
   while from < limit {
     invariant every top in 0..min(from, no_upper_limit) {
@@ -139,7 +143,7 @@ pub fn of_length(grid: Grid, ordered: Distance) -> List<Band> {
 
     prove every column in grid.columns { not (from < column.under < under) }
     if terms.quote(ordered, from) is some(mill_price) {
-      bands.push(band(grid, ordered, from, under, mill_price))
+      bands.push(band(grid, ordered, from, under, mill_price, cheapest))
     } else if terms.prices.any(rule => rule.covers(ordered, from)) {
       bands.push(Band { from, under, mill_price: 0, cell_price: none, fate: :left_out(:unpaid) })
     }
@@ -150,7 +154,32 @@ pub fn of_length(grid: Grid, ordered: Distance) -> List<Band> {
   bands
 }
 
-fn band(grid: Grid, ordered: Distance, from: Int, under: Int, mill_price: Int) -> Band {
+// Returns the range from the thinnest to the thickest of the tops that set a cell's price, or none
+// if the cell is disabled.
+fn cheapest_tops(grid: Grid, class: LengthClass, column: DiameterClass) -> DiameterClass? {
+  terms = grid.order.terms
+  unrounded = Machine { ..grid.machine, price_step: 1 }
+  var cheapest = column, lowest = Int.max_value(), from = column.from
+  while from < column.under {
+    strip = DiameterClass { from, under: terms.next_change(from, column.under) }
+    price = try cell_price(terms, unrounded, class, strip)
+    if price < lowest { (lowest, cheapest.from) = (price, from) }
+    if price == lowest { cheapest.under = strip.under }
+    from = strip.under
+  }
+
+  cheapest
+}
+
+// `cheapest` has the cheapest tops of each of this length's cells.
+fn band(
+  grid: Grid,
+  ordered: Distance,
+  from: Int,
+  under: Int,
+  mill_price: Int,
+  cheapest: [DiameterClass?],
+) -> Band {
   claim result.from == from and result.under == under
   claim if result.fate is :kept {
     result.cell_price is some(price)
@@ -158,7 +187,7 @@ fn band(grid: Grid, ordered: Distance, from: Int, under: Int, mill_price: Int) -
       and mill_price < price + grid.machine.price_step
   }
 
-  (column, cell_price) = find_cell(grid, ordered, from) catch Gap(gap) {
+  (at, cell_price) = find_cell(grid, ordered, from) catch Gap(gap) {
     return Band { from, under, mill_price, cell_price: none, fate: :left_out(gap) }
   }
 
@@ -169,7 +198,8 @@ fn band(grid: Grid, ordered: Distance, from: Int, under: Int, mill_price: Int) -
     // A premium that's smaller than the price step can vanish in the rounding.
     offered.filter(rule => i128(rule.amount) * cubic_metre / terms.unit <= mill_price - cell_price)
   } else {
-    offered.filter(rule => rule.from > column.from or rule.under < column.under)
+    tops = cheapest[at] else panic("the cell is enabled")
+    offered.filter(rule => rule.from > tops.from or rule.under < tops.under)
   }
 
   fate: Fate = if is_only_rounded and lost.is_empty() {
@@ -181,8 +211,8 @@ fn band(grid: Grid, ordered: Distance, from: Int, under: Int, mill_price: Int) -
   Band { from, under, mill_price, cell_price, fate }
 }
 
-// Returns the diameter class and price of the enabled cell for a size, or fails with the reason.
-fn find_cell(grid: Grid, ordered: Distance, top: Int) -> (DiameterClass, Int) {
+// Returns the position and price of the enabled cell for a size, or fails with the reason.
+fn find_cell(grid: Grid, ordered: Distance, top: Int) -> (Size, Int) {
   claim if succeeds { has_cell(grid, ordered, top, result.1) }
 
   class = length_class(grid.order.terms, grid.machine, ordered) catch e {
@@ -199,10 +229,10 @@ fn find_cell(grid: Grid, ordered: Distance, top: Int) -> (DiameterClass, Int) {
   if top >= grid.machine.max_diameter { fail Gap.too_thick }
   at = grid.columns.find_where(column => column.from <= top < column.under)
     else fail Gap.no_diameter_class
-  column = grid.columns[at]
-  if row is some(found) { return (column, found.cells[at] else fail Gap.mixed_cell) }
+  if row is some(found) { return (at, found.cells[at] else fail Gap.mixed_cell) }
 
-  price = cell_price(grid.order.terms, grid.machine, class, column) else fail Gap.mixed_cell
+  price =
+    cell_price(grid.order.terms, grid.machine, class, grid.columns[at]) else fail Gap.mixed_cell
   if price == 0 { fail Gap.worthless }
   fail Gap.no_length_class
 }

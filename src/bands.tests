@@ -86,6 +86,28 @@ test "a premium that vanishes in the rounding counts as flattened" {
   expect fates(grid_of(sawlogs(), finer, [490], [30, 40]), 490).has((30, :kept))
 }
 
+fn premium_fate(deduction: order.Rule, machine: Machine = harvester()) -> Fate {
+  terms = Terms {
+    ..sawlogs(),
+    prices: [rule(60, 20, 40)],
+    adjustments: [rule(9, 25, 99), deduction],
+  }
+
+  fates(grid_of(terms, machine, [430], [20, 40]), 430)[1].1
+}
+
+test "a premium is named unless all the cheapest tops have it" {
+  expect premium_fate(rule(-10, 32, 99)) == flat(69, 59, [])
+  expect premium_fate(rule(-9, 32, 99)) == flat(69, 60, ["9 from 25"])
+}
+
+test "the cheapest tops go by unrounded prices, at every length that the window reaches" {
+  expect premium_fate(rule(-10, 32, 99), Machine { ..harvester(), price_step: 7 * one })
+    == flat(69, 56, [])
+  expect premium_fate(rule(-20, 32, 99, [490]), Machine { ..harvester(), crew_trim: cm(70) })
+    == flat(69, 49, [])
+}
+
 test "the bands hold just what the model's mill accepts, and hide no loss" (world: World) {
   grid = search.plan(world.order(), world.machine(), world.logs()).grid
   for ordered in grid.order.terms.lengths {
