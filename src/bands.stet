@@ -115,7 +115,14 @@ pub fn of_length(grid: Grid, ordered: Distance) -> List<Band> {
   }
 
   row = grid.rows.first_where(each => each.class.ordered == ordered)
-  cheapest = grid.columns.map(column => cheapest_tops(grid, try row?.class, column))
+  cheapest = grid.columns.map(column => {
+    // If all of a cell's tops have the same premiums, it doesn't matter which are cheapest.
+    splits_a_premium = terms.adjustments.any(rule => {
+      rule.amount > 0 and [rule.from, rule.under].any(edge => column.from < edge < column.under)
+    })
+
+    if splits_a_premium { cheapest_tops(grid, try row?.class, column) } else { some(column) }
+  })
 
   var bands = List<Band>(), from = 0
   while from < limit {
