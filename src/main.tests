@@ -1,104 +1,64 @@
-// These tests run the real main on a simulated machine.
-import file_details
-import server/scenarios {
-  CommandResult, check_all_or_nothing, main_host, read_file, read_file_bytes, run_command,
-  write_file,
-}
+// The tests in command/ use these helpers to run the real main on a simulated machine.
+import server/scenarios { CommandResult, read_file, run_command, write_file }
+import ./command/northfork { header, old_grids }
 import ./model { World }
 import ./outputs
 import ./region { Region }
 
-const harvester = """
-  length classes 2
-  diameter classes 2
-  length step 1 cm
-  diameter step 5 mm
-  cutting window 4 cm
-  max length 6 m
-  max diameter 60 cm
-  taper 1 in per 8 ft
+pub fn in_empty_folder(scene: fn()) { scenarios.run(main, autostart: false, scene) }
+
+// What the command's input files hold. They're called harvester, logs, mill0, mill1 and so on.
+pub data Inputs { harvester: Text, lists: List<Text>, logs: Text }
+
+// Returns the arguments that name the files.
+pub fn Inputs.write(self) -> Text {
+  write_file("harvester", @harvester)
+  write_file("logs", @logs)
+  var arguments = "--machine harvester --logs logs"
+  for at, list in @lists {
+    write_file("mill{at}", list)
+    arguments += " mill{at}"
+  }
+
+  arguments
+}
+
+pub fn Inputs.run(self, options: Str = "", out: Str = "grids") -> CommandResult {
+  run_command("{@write()} --out {out} {options}")
+}
+
+pub fn harvester_file(
+  length_classes: Int = 2,
+  diameter_classes: Int = 2,
+  length_step: Str = "1 cm",
+  diameter_step: Str = "1 cm",
+  max_length: Str = "6.2 m",
+  more_lines: Str = "",
+) -> Text {
   """
-
-const northfork = """
-  mill Northfork
-  product Fir, #2 Saw
-  prices per MBF of 4.5 m3
-  lengths 12 to 20 ft by 4 ft
-  prefer 16 ft
-  trim 6 to 12 in
-  max butt 30 in
-  price 500 top from 8 in under 20 in lengths 16 20 ft
-  price 450 top from 6 in under 20 in lengths 12 ft
-  premium 40 top from 14 in lengths 16 ft
-  premium 60 if no live knots
-  check No metal
-  """
-
-const logs = """
-  species,grade,length_m,top_mm
-  Fir,,3.85,170
-  Fir,#2 Saw,5.05,250
-  Fir,,5.05,380
-  Larch,,4.0,200
-  """
-
-// 8 in is 203.2 mm, and 20 in is 508 mm. 500 an MBF is 111.11 a cubic metre.
-const expected_grids = """
-  mill,species,grade,ordered_cm,cut_cm,cut_under_cm,top_from_mm,top_under_mm,enabled,price_per_m3
-  Northfork,Fir,#2 Saw,365.76,381,385,155,205,yes,100.00
-  Northfork,Fir,#2 Saw,365.76,381,385,205,505,yes,100.00
-  Northfork,Fir,#2 Saw,487.68,503,507,155,205,no,
-  Northfork,Fir,#2 Saw,487.68,503,507,205,505,yes,111.11
-
-  """
-
-const header: Text = expected_grids.cut('\n').0
-const old_grids: Text = "{header}\nold\n"
-
-const inputs = "--machine harvester --logs logs northfork"
+    length classes {length_classes}
+    diameter classes {diameter_classes}
+    length step {length_step}
+    diameter step {diameter_step}
+    cutting window 4 cm
+    max length {max_length}
+    max diameter 60 cm
+    {more_lines}
+    """
+}
 
 fn with_tool(scene: fn()) {
-  files = [
-    ("harvester", harvester),
-    ("northfork", northfork),
-    ("logs", logs),
-    ("grids", old_grids[..]),
-  ]
-  scenarios.run(main, autostart: false, files: files.map(x => (x.0, x.1.bytes)), scene)
+  in_empty_folder(() => {
+    _ = northfork.inputs().write()
+    write_file("grids", old_grids)
+    scene()
+  })
 }
 
-fn refusal(exit_code: u8, message: Str) -> CommandResult {
+const inputs = "--machine harvester --logs logs mill0"
+
+pub fn refusal(exit_code: u8, message: Str) -> CommandResult {
   CommandResult { exit_code, stderr: "cutting-tables: {message}\n" }
-}
-
-fn not_grids(name: Str) -> CommandResult {
-  refusal(2, "--out would overwrite {name}, which isn't a file of grids")
-}
-
-test "a price list in feet and inches becomes a metric grid" with scenarios {
-  with_tool(() => {
-    result = run_command("{inputs} --out grids")
-    expect result.exit_code == 0 and result.stderr == ""
-    expect read_file("grids") == expected_grids
-    for line in [
-      "120.00  111.11  premium 40 top from 14 in lengths 16 ft",
-      "longer than the harvester cuts",
-      "- premium 60 if no live knots (no cell counts on it)",
-      "- No metal",
-      "- No product takes Larch (1 log).",
-    ] {
-      expect result.stdout.contains(line)
-    }
-  })
-}
-
-test "a size is reported even if a deduction by eye would take its whole price" with scenarios {
-  with_tool(() => {
-    write_file("northfork", "{northfork}\ndeduct 540 top from 14 in if hollow")
-    report = run_command("{inputs} --out grids").stdout
-    expect report.lines().any(line => line.contains("355.6-508") and line.contains("pay nothing"))
-    expect not report.contains("No product takes the size")
-  })
 }
 
 test "each of several mills' products gets the model's grid and report, from its own logs" (
@@ -148,14 +108,14 @@ test "each of several mills' products gets the model's grid and report, from its
 
 test "a mistake in any input is located, and the old grids stay" with scenarios {
   with_tool(() => {
-    expect run_command("{inputs} northfork --out grids")
-      == refusal(1, "northfork: the product 'Northfork: Fir, #2 Saw' is listed twice")
+    expect run_command("{inputs} mill0 --out grids")
+      == refusal(1, "mill0: the product 'Northfork: Fir, #2 Saw' is listed twice")
     expect run_command("{inputs} other --out grids") == refusal(2, "other: no such file or folder")
-    write_file("logs", "{logs}\n,,4,200")
+    write_file("logs", "{northfork.inputs().logs}\n,,4,200")
     expect run_command("{inputs} --out grids") == refusal(1, "logs:6: the species is blank")
-    write_file("northfork", "{northfork}\nbonus 5")
+    write_file("mill0", "{northfork.inputs().lists[0]}\nbonus 5")
     expect run_command("{inputs} --out grids")
-      == refusal(1, "northfork:13: 'bonus 5' isn't a line that a price list can have")
+      == refusal(1, "mill0:13: 'bonus 5' isn't a line that a price list can have")
     write_file("harvester", "")
     expect run_command("{inputs} --out grids")
       == refusal(1, "harvester: a line such as 'length classes 6' is missing")
@@ -163,93 +123,9 @@ test "a mistake in any input is located, and the old grids stay" with scenarios 
   })
 }
 
-test "an input is never overwritten" with scenarios {
-  name = each("harvester", "logs", "northfork")
-  with_tool(() => {
-    before = read_file(name)
-    expect run_command("{inputs} --out ./{name}") == refusal(2, "--out would overwrite {name}")
-    expect read_file(name) == before
-
-    for contents in ["", old_grids[..]] {
-      write_file(name, contents)
-      expect run_command("{inputs} --out ./{name}") == refusal(2, "--out would overwrite {name}")
-      expect read_file(name) == contents
-    }
-  })
-}
-
-test "a price list isn't lost when the name after --out is forgotten" with scenarios {
-  with_tool(() => {
-    write_file("birk", northfork.replace("Northfork", "Birk"))
-    result = run_command("--machine harvester --logs logs --out northfork birk")
-    expect read_file("northfork") == northfork
-    expect result == not_grids("northfork")
-  })
-}
-
-fn check_saving_over(contents: [u8]) {
-  first_line = contents.replace("\r\n", "\n").utf8_lossy().cut('\n').0
-  with_tool(() => {
-    write_file("grids", contents)
-    result = run_command("{inputs} --out grids")
-    if contents.is_empty() or first_line == header or first_line == "\u{feff}{header}" {
-      expect result.exit_code == 0 and read_file("grids") == expected_grids
-    } else {
-      expect result == not_grids("grids") and read_file_bytes("grids") == contents
-    }
-  })
-}
-
-test "a file is replaced only if it's empty or its first line is the header" with scenarios {
-  before = each("", "\u{feff}", "\u{feff}\u{feff}", " ", "\n")
-  line: Text = each(header, header[..header.size - 1], header.upper_ascii(), "")
-  after = each("", "\n", "\r\n", "\r", "\r\r\n", "\rold", " \n", ",note\n")
-  check_saving_over("{before}{line}{after}")
-}
-
-test "another CSV is refused, and grids that a spreadsheet has saved aren't" with scenarios {
-  contents: Text = each(
-    "mill,species,grade,m3\nAsh,Spruce,Saw,41\n",
-    "\u{feff}{header}\r\nAsh,Spruce,Saw,430,440,444,200,400,yes,70\r\n",
-  )
-  check_saving_over(contents)
-}
-
-test "any bytes may follow the header's line, and none may break into it" (
-  is_marked: Bool,
-  kept: u8,
-  rest: List<u8>,
-) with scenarios {
-  line: Text = if is_marked { "\u{feff}{header}\r\n" } else { "{header}\n" }
-  check_saving_over(concat([line.bytes.first_items(kept), rest]))
-}
-
-test "another file is refused before an input's mistake is" with scenarios {
-  with_tool(() => {
-    write_file("notes", "Ring the mill")
-    write_file(each("harvester", "logs", "northfork"), "nonsense")
-    expect run_command("{inputs} --out notes") == not_grids("notes")
-  })
-}
-
-test "a file that can't be read is refused" with scenarios {
-  with_tool(() => {
-    main_host()
-      .run_function(() => file_details.chmod("grids", 0o200) catch _ { panic("it exists") })
-    expect run_command("{inputs} --out grids") == not_grids("grids")
-    expect read_file("grids") == old_grids
-  })
-}
-
-test "whatever fails, the grids are the old ones or the new ones" with scenarios {
-  with_tool(() => check_all_or_nothing("{inputs} --out grids"))
-}
-
-test "a wrong command line, or nowhere to write" with scenarios {
+test "a wrong command line is refused, and --help shows the right one" with scenarios {
   with_tool(() => {
     expect run_command("--machine harvester --logs logs --out grids").exit_code == 2
-    expect run_command("{inputs} --out nowhere/grids")
-      == refusal(3, "the grids weren't saved: nowhere/grids: no such file or folder")
     expect run_command("--help").stdout.contains("PRICE_LIST")
   })
 }
@@ -655,7 +531,7 @@ test "a second --logs, --machine or --out is refused, however it's written" with
     ("--out", "-o other"),
   )
   with_tool(() => {
-    write_file("more", logs)
+    write_file("more", northfork.inputs().logs)
     result = run_command("{inputs} --out grids {again}")
     expect result.exit_code == 2 and result.stdout == ""
     expect result.stderr.contains("{option} was given twice")
