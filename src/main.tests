@@ -130,44 +130,6 @@ test "a wrong command line is refused, and --help shows the right one" with scen
   })
 }
 
-const ash = """
-  mill Ash
-  prices per m3
-  product Spruce, Saw
-  lengths 4.3 5.5 m
-  trim 10 cm
-  prefer 5.5 m
-  price 55 top from 14 cm under 20 cm lengths 4.3 m
-  price 70 top from 20 cm under 40 cm lengths 4.3 m
-  price 80 top from 30 cm under 40 cm lengths 5.5 m
-  """
-
-const ash_report = """
-  Ash: Spruce, Saw
-  ================
-  Price per m3, by top diameter in mm. A range stops just short of its second number.
-
-  Ordered  Cut, cm  300-400
-    4.3 m  440-444    70.00
-    5.5 m  560-564    80.00
-
-  Value of 2 past logs: 20.79 at the mill's prices, 0.00 in this grid, 20.79 lost (100.0%).
-
-  Acceptable sizes left out
-    Lengths  Top, mm  Logs   Lost  Why
-    4.3 m    140-300     2  20.79  no diameter class
-
-  Notes
-    - Keeping the mill's preferred lengths costs 17.63 of the 20.79 lost.
-
-  All products
-  ============
-  Product                           Logs  At mill  In grid   Lost   Share
-  Ash: Spruce, Saw                     2    20.79     0.00  20.79  100.0%
-  Each log once, at its best price     2    20.79     0.00  20.79  100.0%
-
-  """
-
 fn write_harvester(length_classes: Int, diameter_classes: Int) {
   limits = """
     length classes {length_classes}
@@ -179,52 +141,6 @@ fn write_harvester(length_classes: Int, diameter_classes: Int) {
     max diameter 60 cm
     """
   write_file("harvester", limits)
-}
-
-fn report_with(length_classes: Int, diameter_classes: Int, list: Str, more_logs: Str = "") -> Text {
-  write_harvester(length_classes, diameter_classes)
-  write_file("ash", list)
-  write_file("logs", "species,length_cm,top_mm\nSpruce,445,180\nSpruce,445,250\n{more_logs}")
-  result = run_command("--machine harvester --logs logs --out grids ash")
-  expect result.exit_code == 0
-  result.stdout
-}
-
-test "the report says what a preference costs, if anything" with scenarios {
-  with_tool(() => {
-    expect report_with(2, 1, ash) == ash_report
-    expect report_with(2, 2, ash).contains("preferred lengths costs 3.17 of the 3.17 lost.\n")
-    expect not report_with(2, 3, ash).contains("Notes")
-  })
-}
-
-const two_products = """
-  mill Ash
-  prices per m3
-  lengths 3.7 4.3 6.7 m
-  trim 10 cm
-  prefer 3.7 6.7 m
-  product Pine, Saw
-  price 65 top from 14 cm under 40 cm
-  product Spruce, Saw
-  price 60 top from 14 cm under 40 cm
-  price 70 top from 20 cm under 40 cm
-  """
-
-const spruce_notes = """
-  Notes
-    - The mill prefers 6.7 m, which this grid leaves out.
-    - Keeping the mill's preferred lengths costs 2.68 of the 2.68 lost.
-    - Where 'price 70 top from 20 cm under 40 cm' overlaps 'price 60 top from 14 cm under 40 cm', the lower price is used.
-  """
-
-test "a cost is noted under its own product, after the preferences that are left out"
-    with scenarios {
-  with_tool(() => {
-    report = report_with(1, 1, two_products, "Pine,385,220\n")
-    expect report.split_text("\n\n").filter(part => part.starts_with("Notes"))
-      == ["Notes\n  - The mill prefers 6.7 m, which this grid leaves out.", spruce_notes]
-  })
 }
 
 test "grids that are chosen together get the model's cells, losses and logs" (region: Region)
@@ -245,108 +161,12 @@ test "grids that are chosen together get the model's cells, losses and logs" (re
   })
 }
 
+// The whole reports that the tests expect.
 const reports = embed "reports/"
 
-fn success(report_name: Str) -> CommandResult {
+pub fn success(report_name: Str) -> CommandResult {
   report = reports.first_where(file => file.0 == "{report_name}.txt") else panic("it's in reports/")
   CommandResult { exit_code: 0, stdout: report.1.utf8_lossy() }
-}
-
-// Each mill has a name, and the lines that follow the heading of its first product.
-fn check_report(
-  name: Str,
-  mills: [(Str, Str)],
-  sample: Str,
-  length_classes: Int = 1,
-  option: Str = "--together ",
-) {
-  with_tool(() => {
-    write_harvester(length_classes, 1)
-    write_file("logs", "species,grade,length_cm,top_mm\n{sample}")
-    for (mill, lines) in mills {
-      write_file(mill, "mill {mill}\nprices per m3\ntrim 10 cm\nproduct Spruce, Saw\n{lines}")
-    }
-
-    lists = mills.map(mill => mill.0).join(" ")
-    expect run_command("{option}--machine harvester --logs logs --out grids {lists}")
-      == success(name)
-  })
-}
-
-const low_prices = "price 50 top from 15 cm under 30 cm\nprice 80 top from 30 cm under 50 cm"
-const high_prices = "price 55 top from 15 cm under 30 cm\nprice 85 top from 30 cm under 50 cm"
-const short_logs = "Spruce,,420,200\nSpruce,,420,400\n"
-const long_logs = "Spruce,,520,200\nSpruce,,520,400\n"
-
-test "a mill that's outbid for the thick logs takes the thin ones, but only with --together"
-    with scenarios {
-  (high, low) = ("lengths 4 m\n{high_prices}", "lengths 4 m\n{low_prices}")
-  mills = [("Birk", high[..]), ("Ash", low[..])]
-  match each(0..3) {
-    0 => check_report("outbid", mills, short_logs)
-    1 => check_report("outbid_alone", mills, short_logs, option: "")
-    else => check_report("no_logs", mills, "")
-  }
-}
-
-test "of two changes that gain the same, the first product's is made" with scenarios {
-  lines = "lengths 4 m\n{low_prices}"
-  check_report("tie", [("Cray", lines), ("Ash", lines)], short_logs)
-}
-
-test "one change can lead to another" with scenarios {
-  first = """
-    lengths 3 4 5 m
-    price 65 top from 25 cm under 30 cm
-    price 70 top from 30 cm under 40 cm
-    sample grades A
-    """
-  second = """
-    lengths 3 4 5 m
-    price 55 top from 20 cm under 25 cm
-    price 80 top from 25 cm under 40 cm
-    """
-  sample = """
-    Spruce,Saw,320,280
-    Spruce,,420,260
-    Spruce,A,420,220
-    Spruce,Saw,420,280
-    Spruce,,520,360
-    Spruce,,520,280
-    """
-  check_report("both_changed", [("Ash", first), ("Birk", second)], sample)
-}
-
-test "a preference costs only what no other mill makes up" with scenarios {
-  choosy = "lengths 3 4 5 m\n{low_prices}\nprefer 3 4 m"
-  rival = "lengths 5 m\nprice 85 top from 30 cm under 50 cm"
-  check_report("costly_preference", [("Ash", choosy), ("Birk", rival)], long_logs)
-}
-
-test "a preference costs nothing if another mill gets all the logs" with scenarios {
-  choosy = "lengths 4 5 m\n{low_prices}\nprefer 4 m"
-  rival = "lengths 5 m\nprice 85 top from 15 cm under 50 cm"
-  check_report("free_preference", [("Ash", choosy), ("Birk", rival)], long_logs)
-}
-
-test "tied logs go to the first product at the longer length, and unsold ones nowhere"
-    with scenarios {
-  first = """
-    lengths 4 5 m
-    price 40 top from 15 cm under 30 cm
-    premium 10 lengths 4 m
-    sample grades A
-    """
-  second = """
-    lengths 4 m
-    price 50 top from 15 cm under 70 cm
-    sample grades A, B
-    product Pine, Saw
-    lengths 4 m
-    price 60 top from 15 cm under 50 cm
-    """
-  sample = "Spruce,A,520,200\nSpruce,B,520,250\nSpruce,,420,650\nSpruce,A,420,100\nBirch,A,420,200"
-  check_report("tied_logs", [("Birk", first), ("Ash", second)], sample, length_classes: 2)
 }
 
 fn crew(trim: Str, length_classes: Int = 2, length_step: Str = "1 cm") -> Text {
