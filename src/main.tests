@@ -1,6 +1,6 @@
 // The tests in command/ use these helpers to run the real main on a simulated machine.
 import server/scenarios { CommandResult, read_file, run_command, write_file }
-import ./command/northfork { header, old_grids }
+import ./command/northfork { old_grids }
 import ./model { World }
 import ./outputs
 import ./region { Region }
@@ -169,20 +169,7 @@ pub fn success(report_name: Str) -> CommandResult {
   CommandResult { exit_code: 0, stdout: report.1.utf8_lossy() }
 }
 
-fn crew(trim: Str, length_classes: Int = 2, length_step: Str = "1 cm") -> Text {
-  """
-    length classes {length_classes}
-    diameter classes 2
-    length step {length_step}
-    diameter step 1 cm
-    cutting window 4 cm
-    max length 6.2 m
-    max diameter 60 cm
-    crew trim {trim}
-    """
-}
-
-fn spruce_list(mill: Str, lengths: Str, trim: Str = "10 cm", price: Int = 60) -> Text {
+pub fn spruce_list(mill: Str, lengths: Str, trim: Str = "10 cm", price: Int = 60) -> Text {
   """
     mill {mill}
     prices per m3
@@ -194,134 +181,8 @@ fn spruce_list(mill: Str, lengths: Str, trim: Str = "10 cm", price: Int = 60) ->
 }
 
 // Each log has a length in centimetres, and a top in millimetres.
-fn cut_spruce(limits: Str, lists: [Text], sample: [(Int, Int)], option: Str = "") -> CommandResult {
-  write_file("harvester", limits)
-  rows = sample.map(((length, top)) => "Spruce,{length},{top}\n")
-  write_file("logs", "species,length_cm,top_mm\n{rows.join("")}")
-  var command = "{option}--machine harvester --logs logs --out grids"
-  for at, list in lists {
-    write_file("mill{at}", list)
-    command += " mill{at}"
-  }
-
-  run_command(command)
-}
-
-test "the crew's trim is in the CSV's cutting lengths and the report's" with scenarios {
-  with_tool(() => {
-    lists = [spruce_list("Ash", "4 5 m", trim: "10 to 25 cm")]
-    expect cut_spruce(crew("15 cm"), lists, [(420, 200), (515, 300)]) == success("crew_trim")
-    expect read_file("grids") == """
-      {header}
-      Ash,Spruce,Saw,400,415,419,200,400,yes,60.00
-      Ash,Spruce,Saw,500,515,519,200,400,yes,60.00
-
-      """
-  })
-}
-
-test "logs that hold the mill's trim but not the crew's are lost to rounding" with scenarios {
-  with_tool(() => {
-    sample = [(415, 200), (414, 200), (310, 300), (309, 300)]
-    expect cut_spruce(crew("150 mm"), [spruce_list("Ash", "3 4 m")], sample)
-      == success("crew_short_logs")
-  })
-}
-
-test "every product gets the crew's trim, rounded up to the step" with scenarios {
-  with_tool(() => {
-    lists = [spruce_list("Ash", "4 5 m"), spruce_list("Birk", "3 m", trim: "0 cm", price: 40)]
-    sample = [(420, 200), (519, 300), (320, 300)]
-    expect cut_spruce(crew("6 in", length_step: "5 cm"), lists, sample) == success("crew_rounded")
-  })
-}
-
-test "lengths are chosen for the logs that hold the crew's trim" with scenarios {
-  with_tool(() => {
-    lists = [spruce_list("Ash", "3 4 m")]
-    expect cut_spruce(crew("15 cm", length_classes: 1), lists, [(412, 300), (420, 200)])
-      == success("crew_shorter_length")
-  })
-}
-
-test "a length that the crew's trim makes too long for the harvester is left out" with scenarios {
-  with_tool(() => {
-    expect cut_spruce(crew("21 cm"), [spruce_list("Ash", "5 6 m")], [(630, 300), (521, 200)])
-      == success("crew_too_long")
-  })
-}
-
-test "grids that are chosen together go by the crew's trim" with scenarios {
-  with_tool(() => {
-    lists = [spruce_list("Ash", "3 5 m", trim: "5 cm"), spruce_list("Birk", "5 m", price: 80)]
-    sample = [(515, 380), (512, 200), (315, 200)]
-    expect cut_spruce(crew("0.15 m", length_classes: 1), lists, sample, option: "--together ")
-      == success("crew_together")
-  })
-}
-
-test "a second crew trim, or a range, is refused with its line" with scenarios {
-  with_tool(() => {
-    lists = [spruce_list("Ash", "4 5 m")]
-    expect cut_spruce(crew("15 cm") + "\ncrew trim 20 cm", lists, [(420, 200)])
-      == refusal(1, "harvester:9: this was already set on an earlier line")
-    expect cut_spruce(crew("15 to 20 cm"), lists, [(420, 200)])
-      == refusal(1, "harvester:8: expected a unit (mm, cm, m, in or ft), but found 'to'")
-    expect read_file("grids") == old_grids
-  })
-}
-
-test "only a mill that needs more than the crew's trim is cut with its own" with scenarios {
-  with_tool(() => {
-    lists = [spruce_list("Ash", "4 m"), spruce_list("Birk", "4 m", trim: "20 cm")]
-    expect cut_spruce(crew("15 cm"), lists, [(417, 200)], each("", "--together ")).exit_code == 0
-    expect read_file("grids") == """
-      {header}
-      Ash,Spruce,Saw,400,415,419,200,400,yes,60.00
-      Birk,Spruce,Saw,400,420,424,200,400,yes,60.00
-
-      """
-  })
-}
-
-test "a crew trim that holds the next ordered length takes no length away" with scenarios {
-  with_tool(() => {
-    lists = [spruce_list("Ash", "3 to 5.5 m by 10 cm", trim: "5 cm")]
-    limits = crew("15 cm", length_classes: 26)
-    result = cut_spruce(limits, lists, [(315, 200)], each("", "--together "))
-    expect result.exit_code == 0 and not result.stdout.contains("left out")
-    rows = List
-      .filled_by(26, i => 300 + 10 * i)
-      .map(length => "Ash,Spruce,Saw,{length},{length + 15},{length + 19},200,400,yes,60.00\n")
-    expect read_file("grids") == "{header}\n{rows.join("")}"
-  })
-}
-
-const close_lengths = """
-  mill Ash
-  prices per m3
-  product Spruce, Saw
-  lengths 4 4.1 4.2 m
-  trim 5 cm
-  price 60 top from 20 cm under 40 cm lengths 4 m
-  price 50 top from 20 cm under 30 cm lengths 4.1 m
-  price 70 top from 20 cm under 40 cm lengths 4.2 m
-  """
-
-test "a cell suits every length that the mill may scale its logs as" with scenarios {
-  with_tool(() => {
-    sample = [(435, 250), (425, 200), (415, 200), (415, 300)]
-    expect cut_spruce(crew("15 cm", length_classes: 3), [close_lengths], sample)
-      == success("crew_longer_lengths")
-  })
-}
-
-test "rounding takes a length only if a longer one has the same cut" with scenarios {
-  with_tool(() => {
-    limits = crew("15 cm", length_classes: 3, length_step: "10 cm")
-    lists = [spruce_list("Ash", "4 4.05 4.1 m", trim: "5 cm")]
-    expect cut_spruce(limits, lists, [(430, 300), (420, 200)]) == success("crew_same_cut")
-  })
+pub fn spruce_logs(sizes: [(Int, Int)]) -> Text {
+  "species,length_cm,top_mm\n" + sizes.map(((length, top)) => "Spruce,{length},{top}\n").join("")
 }
 
 test "ditto marks don't swallow the logs between them" with scenarios {

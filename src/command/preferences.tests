@@ -1,8 +1,6 @@
 // What the report says of preferred lengths, when each grid is chosen alone.
 import server/scenarios
-import ../main { Inputs, harvester_file, in_empty_folder, success }
-
-const spruce_logs = "species,length_cm,top_mm\nSpruce,445,180\nSpruce,445,250\n"
+import ../main { Inputs, harvester_file, in_empty_folder, spruce_logs, success }
 
 const ash = """
   mill Ash
@@ -17,13 +15,10 @@ const ash = """
   """
 
 test "the report says what a preference costs, if anything" with scenarios {
+  logs = spruce_logs([(445, 180), (445, 250)])
   in_empty_folder(() => {
     results = [1, 2, 3].map(classes => {
-      Inputs {
-        harvester: harvester_file(diameter_classes: classes),
-        lists: [ash],
-        logs: spruce_logs,
-      }.run()
+      Inputs { harvester: harvester_file(diameter_classes: classes), lists: [ash], logs }.run()
     })
 
     expect results.all(result => result.exit_code == 0)
@@ -58,7 +53,7 @@ test "a cost is noted under its own product, after the preferences that are left
   inputs = Inputs {
     harvester: harvester_file(length_classes: 1, diameter_classes: 1),
     lists: [two_products],
-    logs: "{spruce_logs}Pine,385,220\n",
+    logs: spruce_logs([(445, 180), (445, 250)]) + "Pine,385,220\n",
   }
 
   in_empty_folder(() => {
