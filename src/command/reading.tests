@@ -68,3 +68,20 @@ test "commas in a column's name don't hide the semicolons" with scenarios {
     expect one_mill_with(logs).run() == success("commas_in_header")
   })
 }
+
+test "a sample with tabs can't have decimal commas, and its blank lines are counted"
+    with scenarios {
+  logs = "\nspecies\tlength_cm\ttop_mm\tnote\tnote\r\nSpruce\t412\t200\ta, b\t\r\n"
+    + "\r\nSpruce\t412,5\t200\t\t\r\n"
+  rule = "has to be a size above 0 and up to 100 m, with at most 4 decimal places"
+  in_empty_folder(() => {
+    expect one_mill_with(logs).run() == refusal(1, "logs:5: length_cm {rule}, not '412,5'")
+  })
+}
+
+test "a second column of grades is refused, whatever its case" with scenarios {
+  logs = "species;grade;length_m;top_cm;Grade\nSpruce;Saw;4,12;20;Pulp\n"
+  in_empty_folder(() => {
+    expect one_mill_with(logs).run() == refusal(1, "logs:1: two columns have the same name")
+  })
+}
