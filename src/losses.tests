@@ -1,15 +1,9 @@
 import ./machine { Machine }
 import ./model { World }
 import ./past_logs { value_per_cent }
-import ./samples { cm, grid_of, harvester, log, sawlogs }
+import ./samples { account_of, cm, grid_of, harvester, log, sawlogs }
 import ./search
 import ./units { millimetre, one }
-
-fn account_of(grid: Grid, logs: [PastLog]) -> Account {
-  var account = Account(grid)
-  for each in logs { _ = account.add(each) }
-  account
-}
 
 test "a flattened premium costs its amount on each log that would have had it" {
   account = account_of(grid_of(sawlogs(), harvester(), [430, 490], [16, 45, 50]), [

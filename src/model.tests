@@ -91,6 +91,8 @@ pub fn World.preferred(self) -> List<Int> {
   [0, 1, 2, 3, 4].filter(i => @prefers[i]).map(i => all_lengths[i])
 }
 
+pub fn World.without_preferences(self) -> World { World { ..self, prefers: [false; 5] } }
+
 pub fn World.with_machine_of(self, other: World) -> World {
   World {
     ..self,

@@ -1,5 +1,5 @@
 import ./price_list
-import ./samples { cm, order_of, sawlogs, spaces, stays_on_its_line, white_space }
+import ./samples { cm, mistake_in, order_of, sawlogs, spaces, stays_on_its_line, white_space }
 import ./units { one }
 
 test "columns are found by name, and give their own units" {
@@ -73,7 +73,7 @@ test "a header's mistake is the same with any separator" {
     ("species~length_m~top_cm~length_m", "1: two columns have the same name"),
     ("species~length_m~top_cm~top_cm", "1: two columns have the same name"),
   )
-  expect mistake_in(header.replace("~", separator)).starts_with(mistake)
+  expect mistake_in(header.replace("~", separator), parse).starts_with(mistake)
 }
 
 test "a log suits a product of its species, if its grade is blank or one that the product takes" {
@@ -129,7 +129,7 @@ test "no kind of space around any name changes a sample" {
   for space in spaces() {
     for gap in ["{space}", " {space} {space} "] {
       expect parse(text.replace("~", gap)) == plain
-      expect mistake_in("species,length_m,top_cm\n{gap},4,20") == "2: the species is blank"
+      expect mistake_in("species,length_m,top_cm\n{gap},4,20", parse) == "2: the species is blank"
     }
   }
 }
@@ -139,23 +139,18 @@ test "5 m by 20 cm is 0.157 m3, which is 15.70 at 100 a cubic metre" {
   expect log.area() * worth(cm(500), 100 * one) / value_per_cent == 1570
 }
 
-fn mistake_in(text: Str) -> Text {
-  _ = parse(text) catch e { return "{e.line else 0}: {e.message}" }
-  "no mistake"
-}
-
 test "a mistake is reported with its line" {
   header = "species,length_m,top_cm\nfir,4,20\n"
   for size in ["", "0", "-4", "four", "101"] {
-    expect mistake_in("{header}fir,{size},20").starts_with("3: length_m has to be a size")
+    expect mistake_in("{header}fir,{size},20", parse).starts_with("3: length_m has to be a size")
   }
 
-  expect mistake_in("{header}fir,4,1001") == "3: a top can't be over 10 m across"
-  expect mistake_in("{header},4,20") == "3: the species is blank"
-  expect mistake_in("{header}fir,4").starts_with("3: ")
-  expect mistake_in("") == "0: there's no column called species"
-  expect mistake_in("species,length,top_cm").contains("one column called length_mm")
-  expect mistake_in("species,length_m,top_cm,top_in").contains("one column called top_mm")
+  expect mistake_in("{header}fir,4,1001", parse) == "3: a top can't be over 10 m across"
+  expect mistake_in("{header},4,20", parse) == "3: the species is blank"
+  expect mistake_in("{header}fir,4", parse).starts_with("3: ")
+  expect mistake_in("", parse) == "0: there's no column called species"
+  expect mistake_in("species,length,top_cm", parse).contains("one column called length_mm")
+  expect mistake_in("species,length_m,top_cm,top_in", parse).contains("one column called top_mm")
 }
 
 table Note | text: Str            | is_valid: Bool {
@@ -193,7 +188,7 @@ test "each line gives a log, or the sample is refused at the first that doesn't"
   if is_ended { written.push("") }
   text = written.join(if has_crs { "\r\n" } else { "\n" })
   if bad_lines.first() is some(line) {
-    expect mistake_in(text).starts_with("{line}: ")
+    expect mistake_in(text, parse).starts_with("{line}: ")
   } else {
     expect parse(text).flat_map(batch => batch.logs) == logs
   }

@@ -1,5 +1,5 @@
 import ./drawn_lists { PriceList }
-import ./samples { cm, spaces, stays_on_its_line, white_space }
+import ./samples { cm, mistake_in, spaces, stays_on_its_line, white_space }
 
 const minimal = """
   mill Granvik
@@ -89,10 +89,7 @@ test "any price list is read as the orders that it was written from" (list: Pric
   expect parse(text, drawn_lists.taper) == orders
 }
 
-fn mistake_in(text: Str) -> Text {
-  _ = parse(text, none) catch e { return "{e.line else 0}: {e.message}" }
-  "no mistake"
-}
+fn without_taper(text: Str) -> List<Order> { parse(text, none) }
 
 table Bad   | line: Str                             | message: Str {
   unknown   | "bonus 5"                             | "7: 'bonus 5' isn't a line that a price list can have"
@@ -120,16 +117,18 @@ table Bad   | line: Str                             | message: Str {
 
 test "a mistake is reported with its line" {
   bad = each(Bad.all)
-  expect mistake_in(minimal + bad.line) == bad.message
+  expect mistake_in(minimal + bad.line, without_taper) == bad.message
 }
 
 test "nothing that a price depends on is guessed" {
-  expect mistake_in("").contains("no line such as 'product")
-  expect mistake_in(minimal.replace("trim 10 cm", "")).contains("'trim 10 cm'")
-  expect mistake_in(minimal.replace("prices per m3", "")).contains("'prices per m3'")
-  expect mistake_in(minimal.replace("mill Granvik", "")).contains("'mill Granvik Saw'")
-  expect mistake_in(minimal.replace("price 60 top from 16 cm", "")).contains("'price 60'")
-  expect mistake_in(minimal + "max butt 60 cm").contains("a butt limit needs 'taper")
+  expect mistake_in("", without_taper).contains("no line such as 'product")
+  expect mistake_in(minimal.replace("trim 10 cm", ""), without_taper).contains("'trim 10 cm'")
+  expect mistake_in(minimal.replace("prices per m3", ""), without_taper).contains("'prices per m3'")
+  expect mistake_in(minimal.replace("mill Granvik", ""), without_taper)
+    .contains("'mill Granvik Saw'")
+  expect mistake_in(minimal.replace("price 60 top from 16 cm", ""), without_taper)
+    .contains("'price 60'")
+  expect mistake_in(minimal + "max butt 60 cm", without_taper).contains("a butt limit needs 'taper")
 }
 
 test "no setting replaces an earlier one, even from above the product" {
@@ -149,7 +148,7 @@ test "no setting replaces an earlier one, even from above the product" {
 }
 
 test "a deduction isn't lost in a comment that ends with a lone CR" {
-  expect mistake_in(minimal + "# From May\rdeduct 8")
+  expect mistake_in(minimal + "# From May\rdeduct 8", without_taper)
     == "7: this line has an unusual line break in it, so type that again with Enter"
 }
 
@@ -181,14 +180,15 @@ test "no kind of space around any name changes an order" {
 
 test "no kind of space passes for a name" {
   line = each("mill ~", "product ~", "product ~, Saw", "product Pine,~", "sample grades~")
-  plain = mistake_in(minimal + line.replace("~", " "))
+  plain = mistake_in(minimal + line.replace("~", " "), without_taper)
   expect plain.starts_with("7: expected ")
   for space in spaces() {
-    expect mistake_in(minimal + line.replace("~", "{space}")) == plain
+    expect mistake_in(minimal + line.replace("~", "{space}"), without_taper) == plain
   }
 }
 
 test "a name is kept apart from the word before it, and keeps the spaces inside it" {
-  expect mistake_in(minimal + "millé") == "7: 'millé' isn't a line that a price list can have"
+  expect mistake_in(minimal + "millé", without_taper)
+    == "7: 'millé' isn't a line that a price list can have"
   expect parse(minimal.replace("Granvik", "Gran\u{a0}vik"), none)[0].mill == "Gran\u{a0}vik"
 }

@@ -1,5 +1,6 @@
 // Three of the model's mills that compete for the same stems, with a slow model of where each stem
-// goes. It's written from the ticket's words, and shares nothing with the program.
+// goes. It's written from the rules for --together in README.md and NOTES.md, and shares nothing
+// with the program.
 import ./grid { Grid }
 import ./machine { Machine }
 import ./model { Stem, World }

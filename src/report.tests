@@ -1,14 +1,12 @@
 import ./machine { Machine }
 import ./order { ButtLimit, Terms }
 import ./past_logs { PastLog }
-import ./samples { cm, grid_of, harvester, log, order_of, rule, sawlogs }
+import ./samples { account_of, cm, grid_of, harvester, log, order_of, rule, sawlogs }
 import ./search
 import ./units { one }
 
 fn report_on(grid: Grid, logs: [PastLog], is_exhaustive: Bool = true) -> Text {
-  var account = Account(grid)
-  for each in logs { _ = account.add(each) }
-  product(account, is_exhaustive)
+  product(account_of(grid, logs), is_exhaustive)
 }
 
 // The premium is 8 on 0.3464 m3, and the thin log is 0.0985 m3 at 60.

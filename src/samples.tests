@@ -1,6 +1,9 @@
-// A harvester and an order for the tests to start from. Sizes are given in centimetres.
+// A harvester and an order for the tests to start from, and the helpers that they share. Sizes are
+// given in centimetres.
 import unicode
 import ./grid { DiameterClass, Grid }
+import ./lines { Mistake }
+import ./losses { Account }
 import ./machine { Machine }
 import ./order { Order, Rule, Terms }
 import ./past_logs { PastLog }
@@ -56,6 +59,18 @@ pub fn grid_of(terms: Terms, machine: Machine, lengths: List<Int>, edges: List<I
 
   ordered = lengths.map(length => units.Distance(cm(length)))
   Grid.of(order_of(terms), machine, ordered, columns) else panic("the test's classes fit")
+}
+
+pub fn account_of(grid: Grid, logs: [PastLog]) -> Account {
+  var account = Account(grid)
+  for each in logs { _ = account.add(each) }
+  account
+}
+
+// Returns "LINE: MESSAGE", where the line is 0 if the mistake is about the whole file.
+pub fn mistake_in<T>(text: Str, parse: fn(Str) -> T fails Mistake) -> Text {
+  _ = parse(text) catch e { return "{e.line else 0}: {e.message}" }
+  "no mistake"
 }
 
 // Unicode has none above U+3000.

@@ -134,7 +134,7 @@ test "no grid that the model tries has more preferred lengths, or as many and mo
   world: World,
 ) {
   // Without preferences, it's value alone that counts.
-  for variant in [world, World { ..world, prefers: [false; 5] }] {
+  for variant in [world, world.without_preferences()] {
     found = plan(variant.order(), variant.machine(), variant.logs())
     expect found.is_exhaustive
     expect variant.merit(cuts_of(found.grid), edges_of(found.grid)) >= variant.best_merit()
@@ -183,7 +183,7 @@ test "against rivals, no grid that the model tries is better" (region: Region) {
     elsewhere: elsewhere[i],
   }))
 
-  for world in [drawn, World { ..drawn, prefers: [false; 5] }] {
+  for world in [drawn, drawn.without_preferences()] {
     found = choose_grid(world.order(), world.machine(), strips, default_effort)
     merit = merit_among(world, elsewhere, cuts_of(found.grid), edges_of(found.grid))
     expect found.is_exhaustive

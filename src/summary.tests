@@ -2,6 +2,7 @@ import ./grid_file
 import ./model { World }
 import ./order { Terms }
 import ./outputs
+import ./region { classes_of }
 import ./samples { grid_of, harvester, log, rule, sawlogs }
 
 // At 4.9 m, a log of 20 cm is 0.1539 m3, and one of 10 cm is 0.0385 m3. The first grid has no class
@@ -55,14 +56,10 @@ test "a preference costs what the logs would gain without it, even if the search
   // The model's logs are so small that only its highest prices make them worth many cents.
   world = World { ..drawn, load: :tiny }
   effort = if is_quick { 0 } else { Int.max_value() }
-  plans = [world, World { ..world, prefers: [false; 5] }].map(
+  plans = [world, world.without_preferences()].map(
     each => search.plan(each.order(), each.machine(), each.logs(), effort)
   )
-  saved = plans.map(plan => outputs.Saved {
-    cuts: model.cuts_of(plan.grid),
-    edges: model.edges_of(plan.grid),
-  })
-
+  saved = plans.map(plan => classes_of(plan.grid))
   text = full_report(plans[..1], [Batch { species: "S", grade: "", logs: world.logs() }])
   outputs.check_preference_cost(world, ["M", "S", "G"], saved[0], saved[1], text)
 }

@@ -23,8 +23,8 @@ fn search_among(region: Region, grids: [Saved], at: Size, mill: World, effort: I
   choose_grid(order, region.machine(), strips, effort)
 }
 
-// Takes the ticket's steps as they're written, with the model's totals. Returns the grids, and
-// whether all of each one's searches were exhaustive.
+// Takes the steps that README.md gives for --together, with the model's totals. Returns the grids,
+// and whether all of each one's searches were exhaustive.
 fn choose_slowly(region: Region, alone: [Plan], effort: Int) -> (List<Saved>, List<Bool>) {
   var grids = alone.map(plan => classes_of(plan.grid))
   var are_exhaustive = alone.map(plan => plan.is_exhaustive)
@@ -44,7 +44,7 @@ fn choose_slowly(region: Region, alone: [Plan], effort: Int) -> (List<Saved>, Li
   }
 }
 
-test "the grids are those that the ticket's steps give, even if the searches are cut short" (
+test "the grids are those that the plain steps give, even if the searches are cut short" (
   region: Region,
   is_quick: Bool,
 ) {
@@ -74,7 +74,7 @@ test "a preference costs what the total would gain if just that grid were chosen
   grids = choice.plans.map(plan => classes_of(plan.grid))
   lost = cents(region.mill_value() - region.total(grids))
   for at, mill in region.mills() {
-    indifferent = World { ..mill, prefers: [false; 5] }
+    indifferent = mill.without_preferences()
     var freed = copy grids
     freed[at] = classes_of(search_among(region, grids, at, indifferent, effort).grid)
     gain = cents(region.total(freed) - region.total(grids))

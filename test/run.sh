@@ -14,17 +14,6 @@ END
 printf 'mill M\nproduct Fir, Saw\nprices per m3\nlengths 16 ft\ntrim 6 in\nprice 60 top from 8 in\n' > mill
 printf 'species,length_m,top_mm\nFir,5.1,250\n' > logs
 
-"$PROGRAM" --machine harvester --logs logs --out grids mill > report
-grep -qxF 'M,Fir,Saw,487.68,503,507,210,600,yes,60.00' grids
-
-# An input isn't overwritten through a link.
-ln -s mill link
-code=0
-"$PROGRAM" --machine harvester --logs logs --out link mill 2> errors || code=$?
-[ "$code" = 2 ]
-grep -qF 'would overwrite mill' errors
-grep -qxF 'mill M' mill
-
 save_to() { "$PROGRAM" --machine harvester --logs "${2:-logs}" --out "$1" mill; }
 
 exits_with() {
@@ -33,6 +22,15 @@ exits_with() {
   "$@" 2> errors || code=$?
   [ "$code" = "$expected" ]
 }
+
+save_to grids > report
+grep -qxF 'M,Fir,Saw,487.68,503,507,210,600,yes,60.00' grids
+
+# An input isn't overwritten through a link.
+ln -s mill link
+exits_with 2 save_to link
+grep -qF 'would overwrite mill' errors
+grep -qxF 'mill M' mill
 
 # A file behind a link is judged by what it holds.
 echo 'Ring the mill' > notes

@@ -43,7 +43,7 @@ test "each of several mills' products gets the model's grid and report, from its
       saved = outputs.check(world, names[at], grids, result.stdout)
       expect world.merit(saved.cuts, saved.edges) >= world.best_merit()
 
-      indifferent = World { ..world, prefers: [false; 5] }
+      indifferent = world.without_preferences()
       freed = outputs.check(indifferent, names[at], freed_grids, again.stdout)
       outputs.check_preference_cost(world, names[at], saved, freed, result.stdout)
     }
