@@ -1,5 +1,6 @@
 // Reads the word-by-word lines that the harvester's file and the price lists are written in.
 import unicode
+import ./names { is_any_space, trim_name }
 import ./units { Distance, Number, Step, Unit }
 
 // Something wrong in an input file. `line` is none if it's about the whole file.
@@ -28,14 +29,6 @@ pub fn split(text: Str) -> List<Line> {
 
 fn is_line_break(c: Char) -> Bool {
   c is '\r' | '\u{b}' | '\u{c}' | '\u{85}' | '\u{2028}' | '\u{2029}'
-}
-
-// Removes any kind of space from around a name.
-pub fn trim_name(name: Str) -> Str { unicode.trim_where(name, is_any_space) }
-
-// Unicode's white space leaves out the spaces that have no width.
-fn is_any_space(c: Char) -> Bool {
-  c.is_space() or c is '\u{180e}' | '\u{200b}' | '\u{2060}' | '\u{feff}'
 }
 
 pub fn Line.mistake(self, message: Str) -> Mistake { Mistake { line: @number, message } }

@@ -7,7 +7,8 @@ import ./grid { Grid, is_for }
 import ./grid_file
 import ./lines { Mistake }
 import ./machine { Machine }
-import ./order { Order, name_key }
+import ./names { name_key }
+import ./order { Order }
 import ./past_logs { Batch }
 import ./price_list
 import ./search { Plan }

@@ -1,5 +1,4 @@
 // One product that a mill buys, and what the mill pays for a log of a given size.
-import unicode
 import ./machine { Taper, whole_taper }
 import ./units { Distance, Unit, max_distance, max_number }
 
@@ -56,9 +55,6 @@ pub data Order {
 }
 
 pub fn Order.title(self) -> Text { "{@mill}: {@species}, {@grade}" }
-
-// Names have the same key if they differ only in case and spacing.
-pub fn name_key(name: Str) -> Text { unicode.name_key(unicode.words(name).join(" ")) }
 
 // The mill buys a log that it scales as `ordered`, and pays at least `price` a cubic metre for it.
 pub spec fn Terms.pays_at_least(self, ordered: Int, top: Int, price: Int) -> Bool {

@@ -1,7 +1,8 @@
 // The sample of past logs, and what a log is worth at a given price.
 import csv { LineReader }
-import ./lines { Mistake, trim_name }
-import ./order { Order, name_key }
+import ./lines { Mistake }
+import ./names { is_same_name, name_key, trim_name }
+import ./order { Order }
 import ./units { Distance, Unit, metre, millimetre }
 
 // The limit keeps the value of any number of logs within an i128.
@@ -17,8 +18,6 @@ pub fn Batch.suits(self, order: Order) -> Bool {
   is_same_name(@species, order.species)
     and (@grade.is_empty() or order.sample_grades.any(grade => is_same_name(grade, @grade)))
 }
-
-fn is_same_name(a: Str, b: Str) -> Bool { name_key(a) == name_key(b) }
 
 pub fn logs_for(sample: [Batch], order: Order) -> List<PastLog> {
   var logs = List<PastLog>()

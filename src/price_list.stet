@@ -1,6 +1,7 @@
 // Reads a mill's price list. README.md describes its lines.
-import ./lines { Line, Mistake, trim_name }
+import ./lines { Line, Mistake }
 import ./machine { Taper }
+import ./names { trim_name }
 import ./order { ButtLimit, Order, Overlap, Rule, Terms, Volume, cubic_metre, no_upper_limit }
 import ./units { Distance, Number, Unit, centimetre, max_number, one }
 
