@@ -11,6 +11,7 @@ import ./names { name_key }
 import ./order { Order }
 import ./past_logs { Batch }
 import ./price_list
+import ./sample_file
 import ./search { Plan }
 import ./summary
 import ./together
@@ -189,7 +190,7 @@ fn run(options: Options) {
   refuse_to_overwrite_other_files(options.out)
   harvester = load(options.machine, machine.parse)
   orders = load_orders(options.price_lists, harvester)
-  sample = load(options.logs, past_logs.parse)
+  sample = load(options.logs, sample_file.parse)
   (plans, alone) = make_plans(orders, harvester, sample, options.together)
 
   // The search can take a minute, so a file may have been put there since.

@@ -8,6 +8,7 @@ import ./order { Order }
 import ./outputs { Saved, cents, columns, read_number }
 import ./past_logs { Batch }
 import ./price_list
+import ./sample_file
 
 // A stem has the grade of the mill whose world it's from. So all three take the first mill's stems,
 // and two take each of the others'.
@@ -41,7 +42,7 @@ pub fn Region.sample_text(self) -> Text {
 }
 
 pub fn Region.machine(self) -> Machine { @drawn[0].machine() }
-pub fn Region.sample(self) -> List<Batch> { past_logs.parse(@sample_text()) }
+pub fn Region.sample(self) -> List<Batch> { sample_file.parse(@sample_text()) }
 
 pub fn Region.orders(self) -> List<Order> {
   List.filled_by(3, at => price_list.parse(@list_text(at), @machine().taper)[0])
