@@ -113,27 +113,27 @@ pub fn Strips.ceiling(self, chosen: [Size]) -> Score {
 }
 
 // The best that some number of classes can do if the last one runs from edge `start`.
-data Partial { score: Score, start: Size }
+data LastClass { score: Score, start: Size }
 
 // Returns the best classes for these candidates, which go from short to long, as indexes of the
 // edges between them. Of equally good answers, it gives one with the fewest classes.
 pub fn Strips.best_boundaries(self, chosen: [Size]) -> (Score, List<Size>) {
   // best[end][count] is for `count` classes that end at edge `end`. They may begin anywhere.
-  var best = List<List<Partial>>.filled(@edges.size, [Partial { score: Score {}, start: 0 }])
+  var best = List<List<LastClass>>.filled(@edges.size, [LastClass { score: Score {}, start: 0 }])
   @each_class(chosen, (start, end, _, added) => {
     best.edit_two(start, end, (earlier, known) => {
       for count, before in earlier.first_items(@max_classes) {
-        partial = Partial { score: before.score.plus(added), start }
+        last = LastClass { score: before.score.plus(added), start }
         if count + 1 == known.size {
-          known.push(partial)
-        } else if partial.score.beats(known[count + 1].score) {
-          known[count + 1] = partial
+          known.push(last)
+        } else if last.score.beats(known[count + 1].score) {
+          known[count + 1] = last
         }
       }
     })
   })
 
-  trace_back(best)
+  trace_boundaries(best)
 }
 
 // Visits each class that there could be, in order of its first edge. `visit` gets the indexes of
@@ -215,11 +215,12 @@ fn Strips.class_gain(
   gain
 }
 
-fn trace_back(best: [List<Partial>]) -> (Score, List<Size>) {
+// Finds the best score in the table, and follows its classes back to their first edge.
+fn trace_boundaries(best: [List<LastClass>]) -> (Score, List<Size>) {
   var top = Score {}, top_count = 0, top_end: Size = 0
   for count in 0..best[best.size - 1].size {
-    for end, partials in best {
-      if partials.get(count) is some(found) and found.score.beats(top) {
+    for end, by_count in best {
+      if by_count.get(count) is some(found) and found.score.beats(top) {
         (top, top_count, top_end) = (found.score, count, end)
       }
     }

@@ -7,9 +7,9 @@ import ./diameters { Score, Strips }
 // too many ways to share the classes among the wanted lengths to try them all.
 pub data Division { score: Score, boundaries: List<Size>, is_exhaustive: Bool }
 
-// Some classes in a row. The last one runs from edge `start`, and follows the partial with the
+// Some classes in a row. The last one runs from edge `start`, and follows the chain with the
 // index `previous` among those that end there.
-data Partial {
+data Chain {
   score: Score = Score {},
   served: Int = 0,           // This many wanted lengths have an enabled cell so far.
   waiting: List<Size> = [],  // These have none, but could get one from a thicker class.
@@ -19,26 +19,26 @@ data Partial {
 
 // Whatever classes follow, this ends up serving more lengths than `other`, or as many with no
 // lower a score.
-fn Partial.outdoes(self, other: Partial) -> Bool {
+fn Chain.outdoes(self, other: Chain) -> Bool {
   lead = @served - other.served - other.waiting.count(i => not @waiting.has(i))
   lead > 0 or (lead == 0 and not other.score.beats(@score))
 }
 
-fn Partial.rank(self) -> (Int, i128, i128, i128) {
+fn Chain.rank(self) -> (Int, i128, i128, i128) {
   (@served, @score.gain, @score.value, @score.coverage)
 }
 
-// Without a limit, the number of rivals could double with each wanted length.
-const max_rivals = 16
+// Without a limit, the number of chains that are kept could double with each wanted length.
+const max_chains = 16
 
-// Keeps the partials that no other outdoes. Returns false if one of those had to be dropped.
-fn add_rival(edit rivals: List<Partial>, take partial: Partial) -> Bool {
-  if rivals.any(rival => rival.outdoes(partial)) { return true }
-  rivals.retain(rival => not partial.outdoes(rival))
-  rivals.push(partial)
-  if rivals.size <= max_rivals { return true }
-  rivals.sort_by(rival => rival.rank())
-  _ = rivals.remove(0)
+// Keeps the chains that no other outdoes. Returns false if one of those had to be dropped.
+fn add_chain(edit kept: List<Chain>, take chain: Chain) -> Bool {
+  if kept.any(other => other.outdoes(chain)) { return true }
+  kept.retain(other => not chain.outdoes(other))
+  kept.push(chain)
+  if kept.size <= max_chains { return true }
+  kept.sort_by(each => each.rank())
+  _ = kept.remove(0)
   false
 }
 
@@ -49,15 +49,15 @@ pub fn best_division(strips: Strips, chosen: [Size], wanted: [Size]) -> Division
     chosen.map(at => strips.candidates[at].prices.find_last_where(price => price is not none))
 
   // best[count][end] is for `count` classes that end at edge `end`. They may begin anywhere.
-  var best = List.filled(strips.max_classes + 1, List.filled(strips.edges.size, List<Partial>()))
-  for edit rivals in best[0] { rivals.push(Partial { waiting: copy wanted }) }
+  var best = List.filled(strips.max_classes + 1, List.filled(strips.edges.size, List<Chain>()))
+  for edit kept in best[0] { kept.push(Chain { waiting: copy wanted }) }
 
   var is_exhaustive = true
   strips.each_class(chosen, (start, end, prices, added) => {
     for count in 0..strips.max_classes {
       for previous in 0..best[count][start].size {
         before = best[count][start][previous]
-        var partial = Partial {
+        var chain = Chain {
           score: before.score.plus(added),
           served: before.served,
           start,
@@ -66,35 +66,36 @@ pub fn best_division(strips: Strips, chosen: [Size], wanted: [Size]) -> Division
 
         for i in before.waiting {
           if prices[i] is not none {
-            partial.served += 1
+            chain.served += 1
           } else if last_bought[i] is some(strip) and strip >= end {
-            partial.waiting.push(i)
+            chain.waiting.push(i)
           }
         }
 
-        if not add_rival(edit best[count + 1][end], partial) { is_exhaustive = false }
+        if not add_chain(edit best[count + 1][end], chain) { is_exhaustive = false }
       }
     }
   })
 
-  (score, boundaries) = trace_back(best)
+  (score, boundaries) = trace_best_chain(best)
   Division { score, boundaries, is_exhaustive }
 }
 
-fn trace_back(best: [List<List<Partial>>]) -> (Score, List<Size>) {
-  var top = Partial {}, top_count = 0, top_end: Size = 0
+// Finds the chain of the highest rank, and follows it back to its first edge.
+fn trace_best_chain(best: [List<List<Chain>>]) -> (Score, List<Size>) {
+  var top = Chain {}, top_count = 0, top_end: Size = 0
   for count, row in best {
-    for end, rivals in row {
-      for rival in rivals {
-        if rival.rank() > top.rank() { (top, top_count, top_end) = (rival, count, end) }
+    for end, kept in row {
+      for chain in kept {
+        if chain.rank() > top.rank() { (top, top_count, top_end) = (chain, count, end) }
       }
     }
   }
 
-  var boundaries: List<Size> = [top_end], partial = top
+  var boundaries: List<Size> = [top_end], chain = top
   for count in reverse 0..top_count {
-    boundaries.insert(0, partial.start)
-    partial = best[count][partial.start][partial.previous]
+    boundaries.insert(0, chain.start)
+    chain = best[count][chain.start][chain.previous]
   }
 
   (top.score, boundaries)

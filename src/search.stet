@@ -73,8 +73,8 @@ pub fn choose_grid(order: Order, machine: Machine, strips: Strips, effort: Int) 
   Plan { grid, is_exhaustive: has_all and search.is_exhaustive }
 }
 
-// Returns the best layout for these lengths, or a lesser one if even that wouldn't beat `rival`.
-fn Search.layout(edit self, chosen: [Size], rival: Layout) -> Layout {
+// Returns the best layout for these lengths, or a lesser one if even that wouldn't beat `so_far`.
+fn Search.layout(edit self, chosen: [Size], so_far: Layout) -> Layout {
   var wanted = List<Size>()
   for i, at in chosen {
     if @is_preferred(at) { wanted.push(i) }
@@ -82,13 +82,13 @@ fn Search.layout(edit self, chosen: [Size], rival: Layout) -> Layout {
 
   // Most sets of lengths can be ruled out without choosing their classes.
   ceiling = Layout { preferred: wanted.size, score: @strips.ceiling(chosen) }
-  if not ceiling.beats(rival) { return Layout {} }
+  if not ceiling.beats(so_far) { return Layout {} }
 
   // The classes that earn most are quicker to find, and usually suit the preferred lengths too.
   (score, boundaries) = @strips.best_boundaries(chosen)
   richest = @layout_of(chosen, score, boundaries)
   at_best = Layout { preferred: wanted.size, score }
-  if richest.preferred == wanted.size or not at_best.beats(rival) { return richest }
+  if richest.preferred == wanted.size or not at_best.beats(so_far) { return richest }
 
   division = preferences.best_division(@strips, chosen, wanted)
   if not division.is_exhaustive { @is_exhaustive = false }
