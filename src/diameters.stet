@@ -27,6 +27,7 @@ pub data Candidate {
 // cells, which puts spare classes to use on sizes that the sample doesn't have.
 pub data Score { gain: i128 = 0, value: i128 = 0, coverage: i128 = 0 }
 
+// `Score is Ordered` would give the same order, but it makes the search slower.
 pub fn Score.beats(self, other: Score) -> Bool {
   if @gain != other.gain { return @gain > other.gain }
   if @value != other.value { @value > other.value } else { @coverage > other.coverage }

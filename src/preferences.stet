@@ -24,8 +24,8 @@ fn Chain.outdoes(self, other: Chain) -> Bool {
   lead > 0 or (lead == 0 and not other.score.beats(@score))
 }
 
-fn Chain.rank(self) -> (Int, i128, i128, i128) {
-  (@served, @score.gain, @score.value, @score.coverage)
+fn Chain.beats(self, other: Chain) -> Bool {
+  if @served != other.served { @served > other.served } else { @score.beats(other.score) }
 }
 
 // Without a limit, the number of chains that are kept could double with each wanted length.
@@ -37,7 +37,7 @@ fn add_chain(edit kept: List<Chain>, take chain: Chain) -> Bool {
   kept.retain(other => not chain.outdoes(other))
   kept.push(chain)
   if kept.size <= max_chains { return true }
-  kept.sort_by(each => each.rank())
+  kept.sort_with((a, b) => b.beats(a))
   _ = kept.remove(0)
   false
 }
@@ -81,13 +81,13 @@ pub fn best_division(strips: Strips, chosen: [Size], wanted: [Size]) -> Division
   Division { score, boundaries, is_exhaustive }
 }
 
-// Finds the chain of the highest rank, and follows it back to its first edge.
+// Finds the chain that beats the others, and follows it back to its first edge.
 fn trace_best_chain(best: [List<List<Chain>>]) -> (Score, List<Size>) {
   var top = Chain {}, top_count = 0, top_end: Size = 0
   for count, row in best {
     for end, kept in row {
       for chain in kept {
-        if chain.rank() > top.rank() { (top, top_count, top_end) = (chain, count, end) }
+        if chain.beats(top) { (top, top_count, top_end) = (chain, count, end) }
       }
     }
   }
