@@ -1,7 +1,7 @@
 // Splits all the sizes that a mill accepts into bands, by what becomes of them in a grid.
 import ./grid { DiameterClass, Grid, LengthClass, cell_price, length_class }
-import ./machine { Machine }
-import ./order { Terms, cubic_metre, no_upper_limit, same_until_next_change }
+import ./order { Rule, Terms, no_upper_limit, same_until_next_change }
+import ./premiums
 import ./units { Distance, round_down }
 
 pub table Gap       | reason: Str {
@@ -114,16 +114,7 @@ pub fn of_length(grid: Grid, ordered: Distance) -> List<Band> {
     edges.extend([column.from, column.under])
   }
 
-  row = grid.rows.first_where(each => each.class.ordered == ordered)
-  cheapest = grid.columns.map(column => {
-    // If all of a cell's tops have the same premiums, it doesn't matter which are cheapest.
-    splits_a_premium = terms.adjustments.any(rule => {
-      rule.amount > 0 and [rule.from, rule.under].any(edge => column.from < edge < column.under)
-    })
-
-    if splits_a_premium { cheapest_tops(grid, try row?.class, column) } else { some(column) }
-  })
-
+  cells = Cells.of(grid, ordered)
   var bands = List<Band>(), from = 0
   while from < limit {
     invariant every top in 0..min(from, no_upper_limit) {
@@ -150,7 +141,7 @@ pub fn of_length(grid: Grid, ordered: Distance) -> List<Band> {
 
     prove every column in grid.columns { not (from < column.under < under) }
     if terms.quote(ordered, from) is some(mill_price) {
-      bands.push(band(grid, ordered, from, under, mill_price, cheapest))
+      bands.push(band(grid, ordered, cells, from, under, mill_price))
     } else if terms.prices.any(rule => rule.covers(ordered, from)) {
       bands.push(Band { from, under, mill_price: 0, cell_price: none, fate: :left_out(:unpaid) })
     }
@@ -161,32 +152,40 @@ pub fn of_length(grid: Grid, ordered: Distance) -> List<Band> {
   bands
 }
 
-// Returns the range from the thinnest to the thickest of the tops that set a cell's price, or none
-// if the cell is disabled.
-fn cheapest_tops(grid: Grid, class: LengthClass, column: DiameterClass) -> DiameterClass? {
-  terms = grid.order.terms
-  unrounded = Machine { ..grid.machine, price_step: 1 }
-  var cheapest = column, lowest = Int.max_value(), from = column.from
-  while from < column.under {
-    strip = DiameterClass { from, under: terms.next_change(from, column.under) }
-    price = try cell_price(terms, unrounded, class, strip)
-    if price < lowest { (lowest, cheapest.from) = (price, from) }
-    if price == lowest { cheapest.under = strip.under }
-    from = strip.under
-  }
+// What a grid has for one ordered length.
+data Cells { has_row: Bool, enabled: List<Cell> }
+data Cell { column: DiameterClass, price: Int, lost_premiums: List<Rule> }
 
-  cheapest
+spec fn Cells.are_in(self, grid: Grid, ordered: Int) -> Bool {
+  every cell in @enabled {
+    every top in cell.column.from..cell.column.under { has_cell(grid, ordered, top, cell.price) }
+  }
 }
 
-// `cheapest` has the cheapest tops of each of this length's cells.
+fn Cells.of(grid: Grid, ordered: Distance) -> Cells {
+  claim result.are_in(grid, ordered)
+
+  row = grid.rows.first_where(each => each.class.ordered == ordered)
+    else return Cells { has_row: false, enabled: [] }
+  var enabled = List<Cell>()
+  for at, column in grid.columns {
+    price = row.cells[at] else continue
+    lost_premiums = premiums.lost_in_cell(grid.order.terms, row.class, column)
+    enabled.push(Cell { column, price, lost_premiums })
+  }
+
+  Cells { has_row: true, enabled }
+}
+
 fn band(
   grid: Grid,
   ordered: Distance,
+  cells: Cells,
   from: Int,
   under: Int,
   mill_price: Int,
-  cheapest: [DiameterClass?],
 ) -> Band {
+  proved require cells.are_in(grid, ordered)
   claim result.from == from and result.under == under
   claim if result.fate is :kept {
     result.cell_price is some(price)
@@ -194,54 +193,50 @@ fn band(
       and mill_price < price + grid.machine.price_step
   }
 
-  (at, cell_price) = find_cell(grid, ordered, from) catch Gap(gap) {
+  cell = cells.enabled.first_where(each => each.column.from <= from < each.column.under) else {
+    gap = why_left_out(grid, ordered, from, cells.has_row)
     return Band { from, under, mill_price, cell_price: none, fate: :left_out(gap) }
   }
 
-  terms = grid.order.terms
-  offered = terms.adjustments.filter(rule => rule.amount > 0 and rule.covers(ordered, from))
-  is_only_rounded = cell_price == round_down(mill_price, grid.machine.price_step)
+  is_only_rounded = cell.price == round_down(mill_price, grid.machine.price_step)
   lost = if is_only_rounded {
-    // A premium that's smaller than the price step can vanish in the rounding.
-    offered.filter(rule => i128(rule.amount) * cubic_metre / terms.unit <= mill_price - cell_price)
+    premiums.lost_to_rounding(grid.order.terms, ordered, from, mill_price - cell.price)
   } else {
-    tops = cheapest[at] else panic("the cell is enabled")
-    offered.filter(rule => rule.from > tops.from or rule.under < tops.under)
+    cell.lost_premiums.filter(rule => rule.covers(ordered, from))
   }
 
   fate: Fate = if is_only_rounded and lost.is_empty() {
     :kept
   } else {
-    :flattened(Flattening { mill_price, cell_price, premiums: lost.map(rule => rule.text) })
+    :flattened(Flattening {
+      mill_price,
+      cell_price: cell.price,
+      premiums: lost.map(rule => rule.text),
+    })
   }
 
-  Band { from, under, mill_price, cell_price, fate }
+  Band { from, under, mill_price, cell_price: cell.price, fate }
 }
 
-// Returns the position and price of the enabled cell for a size, or fails with the reason.
-fn find_cell(grid: Grid, ordered: Distance, top: Int) -> (Size, Int) {
-  claim if succeeds { has_cell(grid, ordered, top, result.1) }
-
+// Returns the reason that a size has no enabled cell.
+fn why_left_out(grid: Grid, ordered: Distance, top: Int, has_row: Bool) -> Gap {
   class = length_class(grid.order.terms, grid.machine, ordered) catch e {
-    match e {
-      :too_long => fail Gap.too_long
-      :too_much_trim => fail Gap.too_much_trim
-      :rounds_to_longer => fail Gap.rounds_to_longer
+    return match e {
+      :too_long => :too_long
+      :too_much_trim => :too_much_trim
+      :rounds_to_longer => :rounds_to_longer
       :not_ordered => panic("only ordered lengths have bands")
     }
   }
 
-  row = grid.rows.first_where(each => each.class.ordered == ordered)
-  if row is none and obstacle(grid, class) is some(gap) { fail gap }
-  if top >= grid.machine.max_diameter { fail Gap.too_thick }
-  at = grid.columns.find_where(column => column.from <= top < column.under)
-    else fail Gap.no_diameter_class
-  if row is some(found) { return (at, found.cells[at] else fail Gap.mixed_cell) }
+  if not has_row and obstacle(grid, class) is some(gap) { return gap }
+  if top >= grid.machine.max_diameter { return :too_thick }
+  column =
+    grid.columns.first_where(each => each.from <= top < each.under) else return :no_diameter_class
+  if has_row { return :mixed_cell }
 
-  price =
-    cell_price(grid.order.terms, grid.machine, class, grid.columns[at]) else fail Gap.mixed_cell
-  if price == 0 { fail Gap.worthless }
-  fail Gap.no_length_class
+  price = cell_price(grid.order.terms, grid.machine, class, column) else return :mixed_cell
+  if price == 0 { :worthless } else { :no_length_class }
 }
 
 // Returns why this class can't be added to the grid, or none if there's room for it.

@@ -207,6 +207,25 @@ pub fn cell_price(
   claim if has_right_trim(terms, class) { is_best_cell(terms, machine, class, column, result) }
   claim if result is some(price) { price >= 0 and price % machine.price_step == 0 }
 
+  units.round_down(try unrounded_price(terms, class, column), machine.price_step)
+}
+
+// Like `cell_price`, before the rounding.
+pub fn unrounded_price(terms: Terms, class: LengthClass, column: DiameterClass) -> Int? {
+  require column.from < column.under
+  require 0 < class.under <= 2 * units.max_distance
+  claim if has_right_trim(terms, class) and result is some(price) {
+    every lower in 0..=price { is_safe_cell(terms, class, column, lower) }
+  }
+
+  claim every safe in 0..=Int.max_value() {
+    if has_right_trim(terms, class) and is_safe_cell(terms, class, column, safe) {
+      result is some(price) and safe <= price
+    }
+  }
+
+  claim if result is some(price) { price >= 0 }
+
   // Each length that's asked about below has a log in the cell, so no safe price is above its own.
   prove every safe in 0..=Int.max_value() {
     every ordered in terms.lengths {
@@ -239,7 +258,7 @@ pub fn cell_price(
     }
   }
 
-  units.round_down(lowest, machine.price_step)
+  lowest
 }
 
 // The mill pays `price`, and so any lower one, at each of these diameters.
