@@ -1,6 +1,6 @@
 // Chooses which of a mill's lengths get a class, and builds the grid.
 import ./diameters { Score, Strips }
-import ./grid { DiameterClass, Grid }
+import ./grid { DiameterClass, Grid, is_for }
 import ./machine { Machine }
 import ./order { Order }
 import ./past_logs { PastLog }
@@ -36,9 +36,25 @@ data Search { order: read Order, strips: read Strips, max_lengths: Int, is_exhau
 pub fn plan(order: Order, machine: Machine, logs: [PastLog], effort: Int = default_effort) -> Plan {
   claim identical(result.grid.order, order) and result.grid.machine == machine
 
+  Proposal { strips, grid, is_exhaustive } = propose(order, machine, logs, effort)
+  Plan {
+    grid,
+    is_exhaustive,
+    without_preferences: without_preferences(order, machine, strips, effort),
+  }
+}
+
+// The grid that a search found, with the strips that another search for that product can use.
+pub data Proposal { strips: Strips, grid: Grid, is_exhaustive: Bool }
+
+// Finds the product's best grid, as if no other took its logs.
+pub fn propose(order: Order, machine: Machine, logs: [PastLog], effort: Int) -> Proposal {
+  claim terminates
+  claim is_for(result.grid, order, machine)
+
   strips = Strips.of(order, machine, logs)
   found = choose_grid(order, machine, strips, effort)
-  Plan { ..found, without_preferences: without_preferences(order, machine, strips, effort) }
+  Proposal { strips, grid: found.grid, is_exhaustive: found.is_exhaustive }
 }
 
 // Returns none if the order has no preferences.

@@ -1,5 +1,4 @@
 // Chooses the products' grids together, so that none spends its classes on logs that another gets.
-import ./diameters { Strips }
 import ./grid { Grid, is_for }
 import ./losses { best_offer }
 import ./machine { Machine }
@@ -7,14 +6,14 @@ import ./market
 import ./order { Order }
 import ./past_logs { Batch }
 import ./rivals { Contested }
-import ./search { Plan, choose_grid, default_effort, without_preferences }
+import ./search { Plan, Proposal, choose_grid, default_effort, without_preferences }
 
 // `alone` has the grids that the products got on their own.
 pub data Choice { plans: List<Plan>, alone: List<Grid> }
 
-// A product's latest search, and what the total would gain by the grid that it found.
-// `is_exhaustive` is false if that search or an earlier one was cut short.
-data Proposal { strips: Strips, grid: Grid, is_exhaustive: Bool, gain: i128 = 0 }
+// A product's latest proposal, and what the total would gain by it. That counts as exhaustive only
+// if the earlier ones were too.
+data Change { proposal: Proposal, gain: i128 = 0 }
 
 pub fn choose(
   orders: [Order],
@@ -32,8 +31,11 @@ pub fn choose(
     preferred_lengths(plan.grid) >= preferred_lengths(result.alone[at])
   }
 
-  var proposals = orders.map(order => Proposal.alone(order, machine, sample, effort))
-  alone = proposals.map(proposal => proposal.grid)
+  var changes = orders.map(order => Change {
+    proposal: search.propose(order, machine, past_logs.logs_for(sample, order), effort),
+  })
+
+  alone = changes.map(change => change.proposal.grid)
   var grids = copy alone, total = market.total(grids, sample)
   spec var rounds = 0
   loop {
@@ -41,18 +43,18 @@ pub fn choose(
     // One `claim terminates` here couldn't cover a parallel loop that has guards.
     invariant rounds <= total - market.total(alone, sample)
     invariant every at, grid in grids { is_for(grid, orders[at], machine) }
-    invariant every at, proposal in proposals { is_for(proposal.grid, orders[at], machine) }
+    invariant every at, change in changes { is_for(change.proposal.grid, orders[at], machine) }
     invariant total == market.total(grids, sample) and total >= market.total(alone, sample)
     invariant every at, grid in grids { preferred_lengths(grid) >= preferred_lengths(alone[at]) }
 
     spec rounds += 1
     logs = market.contested_logs(grids, sample)
-    proposals.parallel_each((at, edit proposal) => proposal.renew(grids[at], logs[at], effort))
+    changes.parallel_each((at, edit change) => change.renew(grids[at], logs[at], effort))
 
     // Of equal gains, this finds the first.
-    best = proposals.find_min_by(proposal => -proposal.gain) else break
+    best = changes.find_min_by(change => -change.gain) else break
     var changed = copy grids
-    changed[best] = proposals[best].grid
+    changed[best] = changes[best].proposal.grid
     changed_total = market.total(changed, sample)
     if changed_total <= total { break }
     (grids, total) = (changed, changed_total)
@@ -61,41 +63,39 @@ pub fn choose(
   // The last round changed nothing, so its rivals are the final ones.
   plans = List.filled_by(grids.size, at => Plan {
     grid: grids[at],
-    is_exhaustive: proposals[at].is_exhaustive,
-    without_preferences: without_preferences(orders[at], machine, proposals[at].strips, effort),
+    is_exhaustive: changes[at].proposal.is_exhaustive,
+    without_preferences: without_preferences(
+      orders[at],
+      machine,
+      changes[at].proposal.strips,
+      effort,
+    ),
   })
 
   Choice { plans, alone }
 }
 
-fn Proposal.alone(order: Order, machine: Machine, sample: [Batch], effort: Int) -> Proposal {
-  claim terminates
-  claim is_for(result.grid, order, machine)
-
-  strips = Strips.of(order, machine, past_logs.logs_for(sample, order))
-  found = choose_grid(order, machine, strips, effort)
-  Proposal { strips, grid: found.grid, is_exhaustive: found.is_exhaustive }
-}
-
 // Finds the product's best grid with the others as they now stand.
-fn Proposal.renew(edit self, present: Grid, logs: [Contested], effort: Int) {
+fn Change.renew(edit self, present: Grid, logs: [Contested], effort: Int) {
   claim terminates
-  claim identical(@grid, old @grid) or is_for(@grid, present.order, present.machine)
-  claim preferred_lengths(@grid) >= preferred_lengths(present)
+  claim identical(@proposal.grid, old @proposal.grid)
+    or is_for(@proposal.grid, present.order, present.machine)
+  claim preferred_lengths(@proposal.grid) >= preferred_lengths(present)
 
-  rivals = @strips.rivals_for(logs)
+  edit proposal = @proposal
+  rivals = proposal.strips.rivals_for(logs)
 
   // Against the same offers, the search would find the same grid.
-  if @strips.rivals != rivals {
-    @strips.rivals = rivals
-    found = choose_grid(present.order, present.machine, @strips, effort)
-    if not found.is_exhaustive { @is_exhaustive = false }
-    @grid = found.grid
+  if proposal.strips.rivals != rivals {
+    proposal.strips.rivals = rivals
+    found = choose_grid(present.order, present.machine, proposal.strips, effort)
+    if not found.is_exhaustive { proposal.is_exhaustive = false }
+    proposal.grid = found.grid
   }
 
   // A search that's cut short may lose a preferred length.
-  if preferred_lengths(@grid) < preferred_lengths(present) { @grid = present }
-  @gain = value_with(@grid, logs) - value_with(present, logs)
+  if preferred_lengths(proposal.grid) < preferred_lengths(present) { proposal.grid = present }
+  @gain = value_with(proposal.grid, logs) - value_with(present, logs)
 }
 
 fn preferred_lengths(grid: Grid) -> Int {

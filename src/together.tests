@@ -1,3 +1,4 @@
+import ./diameters { Strips }
 import ./model { World }
 import ./order { Rule, Terms }
 import ./outputs { Saved, cents }
