@@ -3,7 +3,8 @@
 import cli
 import io
 import system { Disk }
-import ./grid { Grid, is_for }
+import ./choice { Choice }
+import ./grid { is_for }
 import ./grid_file
 import ./lines { Mistake }
 import ./machine { Machine }
@@ -12,7 +13,7 @@ import ./order { Order }
 import ./past_logs { Batch }
 import ./price_list
 import ./sample_file
-import ./search { Plan }
+import ./search
 import ./summary
 import ./together
 
@@ -148,22 +149,13 @@ fn save(options: Options, text: Str) {
   }
 }
 
-// If the grids are chosen together, this also returns the ones that were chosen alone.
-fn make_plans(
-  orders: [Order],
-  harvester: Machine,
-  sample: [Batch],
-  is_together: Bool,
-) -> (List<Plan>, List<Grid>?) {
-  claim result.0.size == orders.size
-  claim every at, plan in result.0 { is_for(plan.grid, orders[at], harvester) }
+fn choose_grids(orders: [Order], harvester: Machine, sample: [Batch], is_together: Bool) -> Choice {
+  claim result.plans.size == orders.size
+  claim every at, plan in result.plans { is_for(plan.grid, orders[at], harvester) }
 
-  if is_together {
-    choice = together.choose(orders, harvester, sample)
-    return (choice.plans, choice.alone)
-  }
-
-  (orders.map(order => search.plan(order, harvester, past_logs.logs_for(sample, order))), none)
+  if is_together { return together.choose(orders, harvester, sample) }
+  plans = orders.map(order => search.plan(order, harvester, past_logs.logs_for(sample, order)))
+  Choice { plans, method: :separately }
 }
 
 fn run(options: Options) {
@@ -182,8 +174,8 @@ fn run(options: Options) {
   }
 
   // The report is about the same grids.
-  claim before summary.full_report(plans, _, _) {
-    any grid_file.write(grids) returned _ { identical(grids, plans.map(plan => plan.grid)) }
+  claim before summary.full_report(choice, _) {
+    any grid_file.write(grids) returned _ { identical(grids, choice.plans.map(plan => plan.grid)) }
   }
 
   refuse_to_overwrite_inputs(options)
@@ -191,12 +183,12 @@ fn run(options: Options) {
   harvester = load(options.machine, machine.parse)
   orders = load_orders(options.price_lists, harvester)
   sample = load(options.logs, sample_file.parse)
-  (plans, alone) = make_plans(orders, harvester, sample, options.together)
+  choice = choose_grids(orders, harvester, sample, options.together)
 
   // The search can take a minute, so a file may have been put there since.
   refuse_to_overwrite_other_files(options.out)
-  save(options, grid_file.write(plans.map(plan => plan.grid)))
-  io.write_stdout(summary.full_report(plans, sample, alone)) catch e {
+  save(options, grid_file.write(choice.grids()))
+  io.write_stdout(summary.full_report(choice, sample)) catch e {
     message = "the grids were saved, but the report is incomplete: {e.unquoted()}"
     fail Failure { exit_code: output_lost, message }
   }

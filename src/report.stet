@@ -6,12 +6,11 @@ import ./losses { Account, Finding, Loss, Values }
 import ./order { Order, Rule, cubic_metre, no_upper_limit }
 import ./past_logs { value_per_cent }
 import ./units { Distance, in_centimetres, in_millimetres, millimetre, price_text }
+import ./valuation { Valuation }
 
-// How a product stands among the others, if their grids were chosen together. `lost_in_all` is the
-// whole sample's loss, with each log counted once.
-pub data Standing { is_changed: Bool, lost_in_all: i128 }
-
-pub fn product(account: Account, is_exhaustive: Bool, standing: Standing? = none) -> Text {
+// Returns the section for the product at this position.
+pub fn product(valuation: Valuation, at: Size, is_exhaustive: Bool) -> Text {
+  account = valuation.accounts[at]
   order = account.grid.order
   findings = account.findings()
   heading(order.title())
@@ -21,7 +20,7 @@ pub fn product(account: Account, is_exhaustive: Bool, standing: Standing? = none
     + section("Premiums and prices flattened", flattened_table(order, findings))
     + section("Lost to rounding", bullets(rounding(account)))
     + section("Judge by eye", bullets(by_eye(order)))
-    + section("Notes", bullets(notes(account, is_exhaustive, standing)))
+    + section("Notes", bullets(notes(valuation, at, is_exhaustive)))
 }
 
 pub fn heading(title: Str) -> Text {
@@ -188,7 +187,8 @@ fn by_eye(order: Order) -> List<Text> {
   [item] + order.by_eye
 }
 
-fn notes(account: Account, is_exhaustive: Bool, standing: Standing?) -> List<Text> {
+fn notes(valuation: Valuation, at: Size, is_exhaustive: Bool) -> List<Text> {
+  account = valuation.accounts[at]
   grid = account.grid
   order = grid.order
   var items = List<Text>()
@@ -199,16 +199,16 @@ fn notes(account: Account, is_exhaustive: Bool, standing: Standing?) -> List<Tex
 
   if in_cents(account.preference_cost) > 0 {
     cost = money(account.preference_cost)
-    lost = if standing is some(among) {
-      "{money(among.lost_in_all)} lost over all products"
-    } else {
+    lost = if valuation.together is none {
       "{money(account.totals.at_mill - account.totals.in_grid)} lost"
+    } else {
+      "{money(valuation.totals.at_mill - valuation.totals.in_grid)} lost over all products"
     }
 
     items.push("Keeping the mill's preferred lengths costs {cost} of the {lost}.")
   }
 
-  if standing?.is_changed == true {
+  if valuation.together is some(together) and together.is_changed[at] {
     items.push("This grid was changed to suit the other products.")
   }
 

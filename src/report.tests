@@ -6,7 +6,7 @@ import ./search
 import ./units { one }
 
 fn report_on(grid: Grid, logs: [PastLog], is_exhaustive: Bool = true) -> Text {
-  product(account_of(grid, logs), is_exhaustive)
+  product(Valuation { accounts: [account_of(grid, logs)] }, 0, is_exhaustive)
 }
 
 // The premium is 8 on 0.3464 m3, and the thin log is 0.0985 m3 at 60.
@@ -98,7 +98,7 @@ fn cost_notes(price: Int, kept: Int, freed: Int) -> List<Text> {
   var account =
     Account(grid_of(terms, machine, [kept], [10, 11]), grid_of(terms, machine, [freed], [10, 11]))
   _ = account.add(log(500, 10))
-  notes(account, true, none)
+  notes(Valuation { accounts: [account] }, 0, true)
 }
 
 test "a preference's exact cost is rounded, and is noted from half a cent" {

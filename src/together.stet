@@ -1,4 +1,5 @@
 // Chooses the products' grids together, so that none spends its classes on logs that another gets.
+import ./choice { Choice }
 import ./grid { Grid, is_for }
 import ./losses { best_offer }
 import ./machine { Machine }
@@ -8,11 +9,8 @@ import ./past_logs { Batch }
 import ./rivals { Contested }
 import ./search { Plan, Proposal, choose_grid, default_effort, without_preferences }
 
-// `alone` has the grids that the products got on their own.
-pub data Choice { plans: List<Plan>, alone: List<Grid> }
-
-// A product's latest proposal, and what the total would gain by it. That counts as exhaustive only
-// if the earlier ones were too.
+// A product's latest proposal, and what the total would gain by it. The proposal counts as
+// exhaustive only if the earlier ones were too.
 data Change { proposal: Proposal, gain: i128 = 0 }
 
 pub fn choose(
@@ -21,31 +19,32 @@ pub fn choose(
   sample: [Batch],
   effort: Int = default_effort,
 ) -> Choice {
-  claim result.plans.size == orders.size and result.alone.size == orders.size
+  claim result.plans.size == orders.size
   claim every at, plan in result.plans { is_for(plan.grid, orders[at], machine) }
 
   // It never lowers the total, or any product's number of preferred lengths.
-  claim market.total(result.plans.map(plan => plan.grid), sample)
-    >= market.total(result.alone, sample)
-  claim every at, plan in result.plans {
-    preferred_lengths(plan.grid) >= preferred_lengths(result.alone[at])
-  }
+  claim result.method is :together(start)
+    and start.size == orders.size
+    and market.total(result.plans.map(plan => plan.grid), sample) >= market.total(start, sample)
+    and every at, plan in result.plans {
+      preferred_lengths(plan.grid) >= preferred_lengths(start[at])
+    }
 
   var changes = orders.map(order => Change {
     proposal: search.propose(order, machine, past_logs.logs_for(sample, order), effort),
   })
 
-  alone = changes.map(change => change.proposal.grid)
-  var grids = copy alone, total = market.total(grids, sample)
+  start = changes.map(change => change.proposal.grid)
+  var grids = copy start, total = market.total(grids, sample)
   spec var rounds = 0
   loop {
     // It always finishes, since the rounds are limited and each function that's called terminates.
     // One `claim terminates` here couldn't cover a parallel loop that has guards.
-    invariant rounds <= total - market.total(alone, sample)
+    invariant rounds <= total - market.total(start, sample)
     invariant every at, grid in grids { is_for(grid, orders[at], machine) }
     invariant every at, change in changes { is_for(change.proposal.grid, orders[at], machine) }
-    invariant total == market.total(grids, sample) and total >= market.total(alone, sample)
-    invariant every at, grid in grids { preferred_lengths(grid) >= preferred_lengths(alone[at]) }
+    invariant total == market.total(grids, sample) and total >= market.total(start, sample)
+    invariant every at, grid in grids { preferred_lengths(grid) >= preferred_lengths(start[at]) }
 
     spec rounds += 1
     logs = market.contested_logs(grids, sample)
@@ -61,18 +60,13 @@ pub fn choose(
   }
 
   // The last round changed nothing, so its rivals are the final ones.
-  plans = List.filled_by(grids.size, at => Plan {
-    grid: grids[at],
-    is_exhaustive: changes[at].proposal.is_exhaustive,
-    without_preferences: without_preferences(
-      orders[at],
-      machine,
-      changes[at].proposal.strips,
-      effort,
-    ),
+  plans = List.filled_by(grids.size, at => {
+    Proposal { strips, is_exhaustive, .. } = changes[at].proposal
+    freed = without_preferences(orders[at], machine, strips, effort)
+    Plan { grid: grids[at], is_exhaustive, without_preferences: freed }
   })
 
-  Choice { plans, alone }
+  Choice { plans, method: :together(start) }
 }
 
 // Finds the product's best grid with the others as they now stand.

@@ -8,6 +8,11 @@ import ./samples { cm, harvester, log, order_of, rule }
 import ./summary
 import ./units { Distance, millimetre }
 
+fn Choice.start(self) -> List<Grid> {
+  :together(start) = @method else panic("the grids were chosen together")
+  start
+}
+
 // Searches for one mill's grid, against what the model says that the others pay.
 fn search_among(region: Region, grids: [Saved], at: Size, mill: World, effort: Int) -> Plan {
   logs = region.lots(grids).filter(lot => lot.takers.has(at)).map(lot => Contested {
@@ -54,7 +59,7 @@ test "the grids are those that the plain steps give, even if the searches are cu
   alone =
     orders.map(order => search.plan(order, machine, past_logs.logs_for(sample, order), effort))
   choice = choose(orders, machine, sample, effort)
-  before = choice.alone.map(classes_of)
+  before = choice.start().map(classes_of)
   after = choice.plans.map(plan => classes_of(plan.grid))
   expect before == alone.map(plan => classes_of(plan.grid))
   expect (after, choice.plans.map(plan => plan.is_exhaustive))
@@ -71,7 +76,7 @@ test "a preference costs what the total would gain if just that grid were chosen
 ) {
   effort = if is_quick { 0 } else { default_effort }
   choice = choose(region.orders(), region.machine(), region.sample(), effort)
-  report = summary.full_report(choice.plans, region.sample(), choice.alone)
+  report = summary.full_report(choice, region.sample())
   grids = choice.plans.map(plan => classes_of(plan.grid))
   lost = cents(region.mill_value() - region.total(grids))
   for at, mill in region.mills() {
@@ -125,5 +130,5 @@ test "a product is warned about even if only a search whose grid wasn't used was
 
   choice = choose(orders, machine, sample)
   expect choice.plans.map(plan => plan.is_exhaustive) == [false, true]
-  expect choice.plans[0].grid == choice.alone[0]
+  expect choice.plans[0].grid == choice.start()[0]
 }
