@@ -24,8 +24,9 @@ pub fn choose(
 
   // It never lowers the total, or any product's number of preferred lengths.
   claim result.method is :together(start)
-    and start.size == orders.size
     and market.total(result.plans.map(plan => plan.grid), sample) >= market.total(start, sample)
+  claim result.method is :together(start)
+    and start.size == orders.size
     and every at, plan in result.plans {
       preferred_lengths(plan.grid) >= preferred_lengths(start[at])
     }
@@ -52,6 +53,7 @@ pub fn choose(
 
     // Of equal gains, this finds the first.
     best = changes.find_min_by(change => -change.gain) else break
+    prove preferred_lengths(changes[best].proposal.grid) >= preferred_lengths(grids[best])
     var changed = copy grids
     changed[best] = changes[best].proposal.grid
     changed_total = market.total(changed, sample)
