@@ -78,6 +78,8 @@ example=$(dirname "$0")/../example
 grep -qxF 'Northfork,Spruce,#2 Saw,487.68,503,507,305,555,yes,79.50' grids.csv
 grep -qF '87.04 lost (5.6%)' report
 
+cat report grids.csv > shown
+
 # Choosing its grids together raises the total, and by more if there are fewer classes.
 together() {
   "$PROGRAM" --together --machine "$1" --logs "$example/past-logs.csv" --out grids.csv \
@@ -86,6 +88,12 @@ together() {
 
 together "$example/harvester.txt"
 grep -q '^Total .* 1,966.08$' report
+
+# Apart from its commands, each line that README.md indents is one that the example gives.
+cat report >> shown
+sed -n 's/^    //p' "$example/../README.md" | grep -Ev '^stet |example/' > quoted
+[ -z "$(grep -vxFf shown quoted)" ]
+
 sed 's/classes 4/classes 2/' "$example/harvester.txt" > small
 together small
 grep -q '^Total .* 1,865.40$' report
